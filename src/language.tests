@@ -1,0 +1,13 @@
+test "a language is known by its tag, or by its name in any language" {
+  expect negotiate(each("fr", "FR-ch", "fr_CH", " Français ", "französisch", "French")) == :fr
+  expect negotiate(each("de", "gsw-CH", "tedesco")) == :de
+}
+
+test "the first wish that the server speaks wins, unless weights say otherwise" {
+  expect negotiate("rm, it, de") == :it
+  expect negotiate("rm, de;q=0.5, en-GB; q=0.8, fr;q=0.8") == :en
+}
+
+test "a wish that is unknown, ruled out or malformed selects nothing" {
+  expect negotiate(each("", ",", "rm", "den", "de;q=0", "de;q=2", "de;q=nan", "de;x")) is none
+}

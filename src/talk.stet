@@ -1,0 +1,47 @@
+// Handles one connection: it reads each line, and sends the reply.
+import net
+import tasks
+import server/listener
+import ./language { negotiate }
+import ./reply { Reply }
+
+const max_line_size = 512
+
+pub const options: listener.Options = listener.Options {
+  idle_timeout: 10m,  // The caller is a person, who needs time to read.
+  shutdown_timeout: 4s,
+  files_per_connection: 0,
+  limits: tasks.Limits { cpu: :per_slice(10s), memory: 1 << 20 },
+}
+
+pub fn handle_connection(edit connection: listener.Connection) {
+  greeting = Reply {
+    status: :which_language,
+    lines: ["Deutsch (de), français (fr), italiano (it), English (en)?"],
+  }
+
+  connection.send(greeting.encode())
+  loop {
+    connection.mark_idle()  // A shutdown doesn't wait for a connection that is between requests.
+    line = connection.read_line(max_line_size)
+    if negotiate(line.utf8_lossy()) is some(chosen) {
+      farewell = chosen.pick("Gute Reise!", "Bon voyage !", "Buon viaggio!", "Have a good trip!")
+      return connection.send(Reply { status: :goodbye, lines: [farewell] }.encode())
+    }
+
+    connection.send(greeting.encode())
+  }
+}
+
+// The session and its language are gone by now, so these messages are in all four.
+pub fn send_goodbye(socket: net.Conn, reason: listener.EndReason) {
+  message = match reason {
+    :full => "Überlastet / Surchargé / Sovraccarico / Too busy"
+    :idle => "Zeit abgelaufen / Délai dépassé / Tempo scaduto / Timed out"
+    :too_long => "Zeile zu lang / Ligne trop longue / Riga troppo lunga / Line too long"
+    :draining => "Dienst beendet / Service arrêté / Servizio terminato / Shutting down"
+    :stopped(_) | :closed | :aborted => return
+  }
+
+  _ = Net.write(socket, Reply { status: :closing, lines: [message] }.encode())
+}
