@@ -1,0 +1,53 @@
+// Converts between Swiss clock times and instants. Journeys are planned in instants, so a wait is
+// measured correctly on the nights when the clocks change.
+import time { Date }
+import tzdata
+import zone
+
+// Minutes since 1970 began in UTC. The range covers every Date.
+pub type Instant = Int where -10_000_000_000 <= it <= 10_000_000_000
+
+// What a station clock shows, in minutes after 00:00.
+pub type ClockTime = Int where 0 <= it < 24 * 60
+
+const zurich: zone.Zone = tzdata.load("Europe/Zurich") else panic("tzdata has Zurich")
+
+pub fn instant_of(moment: Moment) -> Instant { moment.ms().floor_div(60_000) }
+
+fn local(instant: Int) -> zone.LocalTime { zurich.to_local(Moment.from_ms(instant * 60_000)) }
+
+// Returns the instants at which the clocks show this time, in order. There are two when they go
+// back. A time that they skip is taken as if they hadn't changed yet, so 02:30 becomes 03:30.
+pub fn occurrences(date: Date, clock: ClockTime) -> List<Instant> {
+  claim result.size > 0
+
+  wall = zone.LocalTime { date, time: time.TimeOfDay.from_ms_since_midnight(clock * 60_000) }
+  match zurich.to_moment(wall) {
+    :unique(moment) | :skipped(_, moment) => [instant_of(moment)]
+    :ambiguous(first, second) => [instant_of(first), instant_of(second)]
+  }
+}
+
+pub fn instant_at(date: Date, clock: ClockTime) -> Instant { occurrences(date, clock)[0] }
+
+pub fn date_at(instant: Int) -> Date { local(instant).date }
+
+// Reads 08:05, 8:05, 8h05 or 8h.
+pub fn parse_clock(text: Str) -> ClockTime? {
+  (hours, minutes) = match (text.cut(':'), text.cut('h')) {
+    ((before, some(after)), _) => (before, after)
+    (_, (before, some(after))) => (before, if after == "" { "00" } else { after })
+    else => return none
+  }
+
+  hour = try hours.parse_digits(10)
+  minute = try minutes.parse_digits(10)
+  if hours.size > 2 or minutes.size != 2 or hour > 23 or minute > 59 { return none }
+  Int(hour) * 60 + Int(minute)
+}
+
+// Writes 08:05. In the hour that the clocks show twice, it adds which one is meant.
+pub fn clock_text(instant: Int) -> Text {
+  is_repeated = zurich.to_moment(local(instant)) is :ambiguous(_, _)
+  zurich.format(if is_repeated { "%H:%M %Z" } else { "%H:%M" }, Moment.from_ms(instant * 60_000))
+}
