@@ -1,0 +1,129 @@
+// The timetable as its author writes it, and how that is checked and expanded for searching.
+import json { Json }
+import ./calendar { Calendar, Period, Train }
+import ./swiss_time { ClockTime }
+import ./timetable { Hall, Line, Minutes, Platform, Station, Stop, Timetable, Translations }
+
+pub data Plan is Json {
+  period: Period,
+  calendars: Map<Text, Calendar>,
+  stations: List<StationPlan>,
+  lines: List<LinePlan>,
+}
+
+pub data StationPlan {
+  name: Text,
+  translations: Translations = Translations {},
+  aliases: List<Text> = [],
+  halls: List<List<Int>>,  // the platform numbers in each
+  change: Minutes,
+  walk: Minutes = 0,
+}
+
+// Trains in `out` call at the stops in order, and those in `back` in reverse.
+pub data LinePlan { name: Text, stops: List<StopPlan>, out: List<Series>, back: List<Series> = [] }
+
+pub data StopPlan {
+  at: Text,
+  platforms: (Int, Int),  // on the way out, and on the way back
+  ride: Minutes = 0,      // from the stop before
+  dwell: Minutes = 0,
+}
+
+pub type Interval = Minutes where it > 0
+
+// Trains that start at regular intervals. Their numbers go up in twos.
+pub data Series {
+  days: Text,
+  number: u32,
+  first: Text,
+  last: Text? = none,
+  interval: Interval = 60,
+}
+
+pub type PlanError =
+  | duplicate_station(Text)
+  | unknown_station(Text)
+  | unknown_platform(station: Text, number: Int)
+  | unknown_calendar(Text)
+  | bad_time(Text)
+  | bad_stops(line: Text)
+
+pub fn Plan.build(self) -> Timetable {
+  var stations = List<Station>(), lines = List<Line>()
+  for StationPlan { name, translations, aliases, change, walk, .. } in @stations {
+    if stations.any(other => other.name == name) { fail PlanError.duplicate_station(name) }
+    stations.push(Station { name, translations, aliases, change, walk })
+  }
+
+  days = @period.first.through(@period.last)
+  for line in @lines {
+    (out, back) = @stops_of(line)
+    lines.push(Line(line.name, out, calendar.runs(@trains_of(line.out), days)))
+    lines.push(Line(line.name, back, calendar.runs(@trains_of(line.back), days)))
+  }
+
+  Timetable { period: @period, stations, lines }
+}
+
+// Returns the stops on the way out, and their mirror image on the way back.
+fn Plan.stops_of(self, line: LinePlan) -> (List<Stop>, List<Stop>) {
+  total = line.stops.sum(stop => stop.ride + stop.dwell)
+  if Minutes.of(total) is none or not has_sound_times(line.stops) {
+    fail PlanError.bad_stops(line.name)
+  }
+
+  var out = List<Stop>(), back = List<Stop>(), departs = 0
+  for stop in line.stops {
+    arrives = departs + stop.ride
+    departs = arrives + stop.dwell
+    out.push(Stop { platform: @platform(stop.at, stop.platforms.0), arrives, departs })
+    back.push(Stop {
+      platform: @platform(stop.at, stop.platforms.1),
+      arrives: total - departs,
+      departs: total - arrives,
+    })
+  }
+
+  (out, back.reversed())
+}
+
+// Every ride takes time, and no time passes before the first or after the last.
+fn has_sound_times(stops: [StopPlan]) -> Bool {
+  [first, .., last] = stops else return false
+  first.ride == 0 and first.dwell == 0 and last.dwell == 0 and stops[1..].all(stop => stop.ride > 0)
+}
+
+fn Plan.platform(self, name: Str, number: Int) -> Platform {
+  station =
+    @stations.find_where(other => other.name == name) else fail PlanError.unknown_station(name)
+  index = @stations[station].halls.find_where(numbers => numbers.has(number))
+    else fail PlanError.unknown_platform(name, number)
+  Platform { hall: Hall { station, index }, number }
+}
+
+fn Plan.trains_of(self, all_series: [Series]) -> List<Train> {
+  var trains = List<Train>()
+  for series in all_series {
+    days = @calendars.get(series.days) else fail PlanError.unknown_calendar(series.days)
+    for index, starts in series.start_times() {
+      trains.push(Train { number: Int(series.number) + 2 * index, starts, calendar: days })
+    }
+  }
+
+  trains
+}
+
+// A series can't go on past midnight, where its trains would start on another day.
+fn Series.start_times(self) -> List<ClockTime> {
+  last_text = @last else @first
+  first = swiss_time.parse_clock(@first) else fail PlanError.bad_time(@first)
+  last = swiss_time.parse_clock(last_text) else fail PlanError.bad_time(last_text)
+  if last < first { fail PlanError.bad_time(last_text) }
+
+  var times = List<ClockTime>()
+  for starts in Int(first)..=last by @interval { times.push(starts) }
+  times
+}
+
+pub fn load(text: [u8]) -> Timetable { json.decode_strict<Plan>(text).build() }
