@@ -127,3 +127,8 @@ fn Series.start_times(self) -> List<ClockTime> {
 }
 
 pub fn load(text: [u8]) -> Timetable { json.decode_strict<Plan>(text).build() }
+
+const swiss_plan: [u8] = embed "swiss.json"
+
+// The made-up timetable that the server answers from.
+pub fn swiss() -> Timetable { load(swiss_plan) }

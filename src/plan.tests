@@ -55,3 +55,16 @@ test "a mistake in the plan is refused" {
   )
   expect load(sample.replace(`"walk"`, `"wlak"`)) fails json.Error(_)
 }
+
+test "the Swiss timetable serves every station, and no two trains share a number on a day" {
+  Timetable { stations, lines, .. } = swiss()
+  for station in 0..stations.size {
+    expect lines.any(line => line.stops.any(stop => stop.station() == station))
+  }
+
+  var seen = Set<(Int, Int)>()
+  for line in lines {
+    expect line.runs.size > 0
+    for run in line.runs { expect seen.add((run.number, run.day.day_number())) }
+  }
+}
