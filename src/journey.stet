@@ -1,0 +1,52 @@
+// Journeys, and what it means for one to be possible.
+import ./calendar { Run }
+import ./timetable { Hall, StationId, Stop, Timetable }
+
+// A ride on one train. `line` is a position in `Timetable.lines`.
+pub data Leg { line: Size, run: Run, from: Stop, to: Stop }
+
+pub fn Leg.departure(self) -> Int { @run.start + @from.departs }
+pub fn Leg.arrival(self) -> Int { @run.start + @to.arrives }
+
+pub data Journey { legs: List<Leg> } where legs.size > 0
+
+pub fn Journey.last_leg(self) -> Leg { @legs[@legs.size - 1] }
+pub fn Journey.origin(self) -> StationId { @legs[0].from.station() }
+pub fn Journey.destination(self) -> StationId { @last_leg().to.station() }
+pub fn Journey.departure(self) -> Int { @legs[0].departure() }
+pub fn Journey.arrival(self) -> Int { @last_leg().arrival() }
+
+// The train runs, and calls at both stops in this order.
+pub spec fn is_scheduled(timetable: Timetable, leg: Leg) -> Bool {
+  leg.line < timetable.lines.size
+    and timetable.lines[leg.line].runs.has(leg.run)
+    and timetable.lines[leg.line].stops.has(leg.from)
+    and timetable.lines[leg.line].stops.has(leg.to)
+    and leg.from.departs < leg.to.arrives
+}
+
+// Both trains are at one station, with its transfer time for their platforms between them.
+pub spec fn allows_change(timetable: Timetable, off: Leg, onto: Leg) -> Bool {
+  off.to.station() == onto.from.station()
+    and off.to.station() < timetable.stations.size
+    and onto.departure() - off.arrival() >= timetable.stations[off.to.station()].transfer_time(
+      off.to.platform.hall, onto.from.platform.hall,
+    )
+}
+
+pub spec fn is_possible(timetable: Timetable, journey: Journey) -> Bool {
+  (every i in 0..journey.legs.size { is_scheduled(timetable, journey.legs[i]) })
+    and every i in 1..journey.legs.size {
+      allows_change(timetable, journey.legs[i - 1], journey.legs[i])
+    }
+}
+
+pub data Route { origin: StationId, destination: StationId }
+
+// A traveler who is at the route's origin from `start` on can make this journey.
+pub spec fn can_take(timetable: Timetable, route: Route, start: Int, journey: Journey) -> Bool {
+  is_possible(timetable, journey)
+    and journey.origin() == route.origin
+    and journey.destination() == route.destination
+    and journey.departure() >= start
+}

@@ -1,0 +1,121 @@
+// Small random railways, and a slow, plain way to list their journeys. The listing works from the
+// drawn facts alone, and calls none of the program's code.
+import random
+import ./calendar { Calendar, Period, Train }
+import ./fixtures { at, date }
+import ./journey { Journey }
+import ./timetable { Hall, Line, Platform, Station, Stop, Timetable }
+
+pub const station_count = 5
+
+// Trains take the same stops at each of `starts`, on each of `days`. Day 0 is a Monday.
+pub data Service { stops: List<Stop>, starts: List<Int>, days: List<Int> = [0] }
+pub data Railway { stations: List<Station>, services: List<Service> }
+
+// The times are in minutes from the start of day 0.
+pub data Outline { departure: Int, arrival: Int, trains: Int }
+
+pub fn day_zero() -> Int { at("2027-01-04 00:00") }
+
+pub fn outline(journey: Journey) -> Outline {
+  Outline {
+    departure: journey.departure() - day_zero(),
+    arrival: journey.arrival() - day_zero(),
+    trains: journey.legs.size,
+  }
+}
+
+pub fn stop(station: Int, minute: Int, hall: Int = 0, dwell: Int = 0) -> Stop {
+  Stop {
+    platform: Platform { hall: Hall { station, index: hall }, number: hall },
+    arrives: minute,
+    departs: minute + dwell,
+  }
+}
+
+// Everything happens within minutes of midnight, so ties, tight changes and overnight runs are
+// common. A line may call at a station twice.
+pub fn Railway.draw(seed: u64) -> Railway {
+  var rng = random.new(seed), railway = Railway { stations: [], services: [] }
+  for _ in 0..station_count {
+    railway.stations.push(Station { name: "", change: rng.below(4), walk: rng.below(6) })
+  }
+
+  for _ in 0..2 + rng.below(6) {
+    var service = Service { stops: [], starts: [], days: [] }, minute = 0
+    for _ in 0..2 + rng.below(3) {
+      dwell = rng.below(3)
+      service.stops.push(stop(rng.below(station_count), minute, rng.below(2), dwell))
+      minute += dwell + 1 + rng.below(8)
+    }
+
+    for _ in 0..1 + rng.below(4) { service.starts.push((1420 + rng.below(40)) % 1440) }
+    for day in 0..3 {
+      if rng.below(4) > 0 { service.days.push(day) }
+    }
+
+    railway.services.push(service)
+  }
+
+  railway
+}
+
+pub fn Railway.timetable(self) -> Timetable {
+  period = Period { first: date("2027-01-04"), last: date("2027-01-06") }
+  lines = @services.map(service => {
+    days = Calendar { weekdays: service.days.map(day => calendar.Weekday(day + 1)) }
+    trains = service.starts.map(starts => Train { number: starts, starts, calendar: days })
+    Line("", service.stops, calendar.runs(trains, period.first.through(period.last)))
+  })
+
+  Timetable { period, stations: @stations, lines }
+}
+
+data Ride { from: Hall, to: Hall, departure: Int, arrival: Int }
+
+fn Railway.rides(self) -> List<Ride> {
+  var rides = List<Ride>()
+  for service in @services {
+    for start in service.days.flat_map(day => service.starts.map(starts => day * 1440 + starts)) {
+      for index, from in service.stops {
+        for to in service.stops[index + 1..] {
+          rides.push(Ride {
+            from: from.platform.hall,
+            to: to.platform.hall,
+            departure: start + from.departs,
+            arrival: start + to.arrives,
+          })
+        }
+      }
+    }
+  }
+
+  rides.sorted_by(ride => ride.departure)
+}
+
+fn Railway.connects(self, off: Ride, onto: Ride) -> Bool {
+  station = @stations[off.to.station]
+  needed = station.change + (if off.to.index == onto.from.index { 0 } else { station.walk })
+  off.to.station == onto.from.station and off.arrival + needed <= onto.departure
+}
+
+// Lists every pair of a first and a last ride that connect, with the fewest trains that it takes.
+pub fn Railway.journeys(self, origin: Int, destination: Int) -> List<Outline> {
+  rides = @rides()
+  var found = List<Outline>()
+  for first in rides.filter(ride => ride.from.station == origin) {
+    var taken: List<(Ride, Int)> = [(first, 1)]
+    for ride in rides {
+      before = taken.filter(((off, _)) => @connects(off, ride)).map(((_, trains)) => trains)
+      if before.min() is some(trains) { taken.push((ride, trains + 1)) }
+    }
+
+    for (last, trains) in taken {
+      if last.to.station == destination {
+        found.push(Outline { departure: first.departure, arrival: last.arrival, trains })
+      }
+    }
+  }
+
+  found
+}
