@@ -119,3 +119,14 @@ pub fn Railway.journeys(self, origin: Int, destination: Int) -> List<Outline> {
 
   found
 }
+
+fn Outline.beats(self, other: Outline) -> Bool {
+  if (@departure, @arrival) == (other.departure, other.arrival) { return @trains < other.trains }
+  @departure >= other.departure and @arrival <= other.arrival
+}
+
+// Lists the journeys that no other beats, in order.
+pub fn Railway.best_journeys(self, origin: Int, destination: Int) -> List<Outline> {
+  all = Set.of(@journeys(origin, destination)).keys()
+  all.filter(one => not all.any(other => other.beats(one))).sorted_by(one => one.departure)
+}
