@@ -67,7 +67,7 @@
     {"name": "Zug", "halls": [[3, 4]], "change": 3, "translations": {"fr": "Zoug", "it": "Zugo"}},
     {"name": "Zürich HB", "halls": [[5, 6, 8, 9, 12, 15], [31, 32, 33, 34]], "change": 7, "walk": 3,
      "translations": {"fr": "Zurich Gare centrale", "it": "Zurigo Centrale", "en": "Zurich Main Station"},
-     "aliases": ["Zürich Hauptbahnhof", "Turitg"]},
+     "aliases": ["Zürich Hauptbahnhof"]},
     {"name": "Zürich Flughafen", "halls": [[1, 2, 3, 4]], "change": 4,
      "translations": {"fr": "Zurich Aéroport", "it": "Zurigo Aeroporto", "en": "Zurich Airport"}},
     {"name": "Zürich Oerlikon", "halls": [[3, 6]], "change": 4,

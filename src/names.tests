@@ -1,0 +1,56 @@
+import ./plan
+
+fn outcome(stations: [Station], text: Str) -> Text {
+  match look_up(stations, text) {
+    :found(id) => stations[id].name
+    :unsure(ids) => ids.map(id => "{stations[id].name}?").join(" ")
+    :unknown => "unknown"
+  }
+}
+
+test "a name is understood in any language, however it's typed" {
+  stations = plan.swiss().stations
+  for text in ["Genf", "Genève", "Ginevra", "geneva", " GENEVE ", "Gene\u{300}ve"] {
+    expect outcome(stations, text) == "Genève"
+  }
+
+  for text in ["Zuerich Flughafen", "zurigo aeroporto", "zür flug", "Airport Zurich"] {
+    expect outcome(stations, text) == "Zürich Flughafen"
+  }
+
+  for text in ["St.Gallen", "sankt gallen", "Saint Gall"] {
+    expect outcome(stations, text) == "St. Gallen"
+  }
+}
+
+test "a name that fits several stations is put to the traveler" {
+  stations = plan.swiss().stations
+  expect outcome(stations, "Zurigo") == "Zürich HB? Zürich Flughafen? Zürich Oerlikon?"
+  expect outcome(stations, "Bâle") == "Basel SBB? Basel Bad Bf?"
+  expect outcome(stations, "Freiburg") == "Freiburg (Breisgau)? Fribourg/Freiburg?"
+}
+
+test "a misspelling is only ever a suggestion" {
+  stations = plan.swiss().stations
+  expect outcome(stations, "Lausane") == "Lausanne?"
+  expect outcome(stations, "Bren") == "Bern?"
+  expect outcome(stations, "Interlacken") == "Interlaken Ost? Interlaken West?"
+  for text in ["", "...", "Paris", "東京", "x".repeat(512)] {
+    expect outcome(stations, text) == "unknown"
+  }
+}
+
+test "every name that the server prints leads back to its station" {
+  stations = plan.swiss().stations
+  for id, station in stations {
+    for language in Language.all {
+      expect look_up(stations, station.name_in(language)) == :found(id)
+    }
+  }
+}
+
+test "two stations with one name are never chosen between" (name: Text, typed: Text) {
+  twins = [Station { name, change: 0 }, Station { name: "other", aliases: [name], change: 0 }]
+  expect look_up(twins, name) is not :found(_)
+  expect look_up(twins, typed) != :found(0)
+}
