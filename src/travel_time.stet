@@ -1,0 +1,53 @@
+// Reads the answer to "when?", such as "demain 8h30" or "arrive 5.3.2027 17:00".
+import text_search
+import time { Date }
+import ./results { Anchor }
+import ./swiss_time { ClockTime, Instant }
+
+type Word = depart | arrive | now | filler | date(Date) | clock(ClockTime)
+
+fn read_word(word: Str, today: Date) -> Word? {
+  match word {
+    "ab" | "abfahrt" | "depart" | "partenza" => :depart
+    "an" | "ankunft" | "bis" | "arrivee" | "arrivo" | "arrive" | "by" => :arrive
+    "jetzt" | "maintenant" | "adesso" | "ora" | "now" => :now
+    "am" | "um" | "le" | "a" | "il" | "alle" | "on" | "at" => :filler
+    "heute" | "aujourd'hui" | "aujourd’hui" | "oggi" | "today" => :date(today)
+    "morgen" | "demain" | "domani" | "tomorrow" => :date(try today.plus_days(1))
+    else => if swiss_time.parse_clock(word) is some(clock) {
+      :clock(clock)
+    } else {
+      :date(try read_date(word))
+    }
+  }
+}
+
+// Reads 2027-03-05 or 5.3.2027.
+fn read_date(word: Str) -> Date? {
+  [day, month, year] = word.split('.').list() else return Date.parse(word)
+  Date.parse("{year}-{month.pad_start(2, '0')}-{day.pad_start(2, '0')}")
+}
+
+// A time alone is today's. A date alone means that whole day, or what's left of today.
+pub fn parse(text: Str, now: Instant) -> Anchor? {
+  today = swiss_time.date_at(now)
+  var words = List<Word>()
+  for word in text_search.fold(text).words() { words.push(try read_word(word, today)) }
+
+  // "am" is German here. After a time it would be English, and make 12:30 mean 00:30.
+  if words.last() == :filler { return none }
+  is_arrival = words.has(:arrive)
+  if is_arrival and words.has(:depart) { return none }
+
+  instant = match words.filter(word => word is :now | :date(_) | :clock(_)) {
+    [] | [:now] => now
+    [:clock(clock)] => swiss_time.instant_at(today, clock)
+    [:date(date), :clock(clock)] | [:clock(clock), :date(date)] =>
+      swiss_time.instant_at(date, clock)
+    [:date(date)] if is_arrival => swiss_time.instant_at(date, 23 * 60 + 59)
+    [:date(date)] => if date == today { now } else { swiss_time.instant_at(date, 0) }
+    else => return none
+  }
+
+  if is_arrival { :arrive_by(instant) } else { :leave_from(instant) }
+}

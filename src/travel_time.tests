@@ -1,0 +1,47 @@
+import ./fixtures { at }
+
+// It's still 7 January in UTC.
+fn now() -> Instant { at("2027-01-08 00:20") }
+
+test "a departure is understood in each language" {
+  text = each(
+    "morgen um 8:30",
+    "Demain à 8h30",
+    "partenza domani alle 08:30",
+    "8:30 tomorrow",
+    "am 9.1.2027 08:30",
+    "2027-01-09 08:30",
+  )
+  expect parse(text, now()) == :leave_from(at("2027-01-09 08:30"))
+}
+
+test "so is an arrival" {
+  text = each("Ankunft 17:00", "arrivée aujourd'hui 17h", "arrivo 17:00", "arrive by 17:00")
+  expect parse(text, now()) == :arrive_by(at("2027-01-08 17:00"))
+}
+
+test "a date alone covers what's left of that day" {
+  expect parse(each("", "jetzt", "today"), now()) == :leave_from(now())
+  expect parse("domani", now()) == :leave_from(at("2027-01-09 00:00"))
+  expect parse("arrivo domani", now()) == :arrive_by(at("2027-01-09 23:59"))
+}
+
+test "an answer that is impossible or could be misread is refused" {
+  text = each(
+    "29.2.2027",
+    "9.1.27",
+    "12.10",
+    "25:00",
+    "8:00 9:00",
+    "now tomorrow",
+    "ab an 8:00",
+    "12:30 am",
+    "8:00 pm",
+    "soon",
+  )
+  expect parse(text, now()) is none
+}
+
+test "any date and time can be asked for" (date: Date, clock: ClockTime) {
+  expect parse("{date} {clock / 60}:{(clock % 60).zero_pad(2)}", now()) is some(:leave_from(_))
+}
