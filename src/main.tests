@@ -17,7 +17,10 @@ test "the server asks for a language until it gets one that it speaks" with scen
     expect receive("a")
       .ends_with("300 Deutsch (de), français (fr), italiano (it), English (en)?\r\n")
     expect send("a", "rm\r\n").starts_with("300")
-    expect send("a", "rm, it-CH, de\r\n") == "221 Buon viaggio!\r\n"
+    expect send("a", "rm, it-CH, de\r\n") == "310 Da dove parte?\r\n"
+
+    reply = write_bytes("a", "fine\r\nBern\r\n", 1s)
+    expect reply.bytes() == "221 Buon viaggio!\r\n" and reply.is_closed()
   })
 }
 

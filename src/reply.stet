@@ -1,10 +1,17 @@
 // Replies as they go over the wire. As in SMTP, each line begins with a code, which is followed by
 // a hyphen on all lines but the last. So a program can follow the dialogue in any language.
 
-pub table Status | code: Int {
-  goodbye        | 221
-  which_language | 300
-  closing        | 421
+pub table Status    | code: Int {
+  list              | 210
+  goodbye           | 221
+  which_language    | 300
+  which_origin      | 310
+  which_destination | 311
+  which_time        | 312
+  which_station     | 320
+  closing           | 421
+  nothing_found     | 450
+  not_understood    | 500
 }
 
 pub data Reply { status: Status, lines: List<Text> } where lines.size > 0

@@ -2,8 +2,12 @@
 import net
 import tasks
 import server/listener
-import ./language { negotiate }
+import ./command
 import ./reply { Reply }
+import ./session { Session }
+import ./swiss_time
+import ./timetable { Timetable }
+import ./wording
 
 const max_line_size = 512
 
@@ -14,22 +18,18 @@ pub const options: listener.Options = listener.Options {
   limits: tasks.Limits { cpu: :per_slice(10s), memory: 1 << 20 },
 }
 
-pub fn handle_connection(edit connection: listener.Connection) {
-  greeting = Reply {
-    status: :which_language,
-    lines: ["Deutsch (de), français (fr), italiano (it), English (en)?"],
-  }
+pub fn handle_connection(edit connection: listener.Connection, timetable: Timetable) {
+  var session = Session()
+  connection.send(wording.greeting().encode())
 
-  connection.send(greeting.encode())
+  // A line that makes no sense doesn't end the call, since people mistype and nothing here is
+  // private.
   loop {
     connection.mark_idle()  // A shutdown doesn't wait for a connection that is between requests.
-    line = connection.read_line(max_line_size)
-    if negotiate(line.utf8_lossy()) is some(chosen) {
-      farewell = chosen.pick("Gute Reise!", "Bon voyage !", "Buon viaggio!", "Have a good trip!")
-      return connection.send(Reply { status: :goodbye, lines: [farewell] }.encode())
-    }
-
-    connection.send(greeting.encode())
+    line = connection.read_line(max_line_size).utf8_lossy()
+    reply = session.respond(timetable, command.parse(line), swiss_time.instant_of(Clock.now()))
+    connection.send(reply.encode())
+    if reply.status == :goodbye { return }
   }
 }
 

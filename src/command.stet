@@ -1,0 +1,21 @@
+// Reads a caller's line. Every language's keywords are understood, whichever one was chosen.
+import text_search
+import unicode
+import ./language { Language, negotiate }
+
+// What the caller can say to move the inquiry on. Any line that isn't a keyword is an answer.
+pub type Request = answer(Text) | restart
+
+// `language` holds none if the caller named no language that we speak.
+pub type Command = language(Language?) | quit | request(Request)
+
+pub fn parse(line: Str) -> Command {
+  folded = text_search.fold(line)
+  words = unicode.words(folded)
+  match words {
+    ["sprache" | "langue" | "lingua" | "language", ..] => :language(negotiate(words[1..].join(" ")))
+    ["ende" | "fin" | "fine" | "quit"] => :quit
+    ["neu" | "nouveau" | "nuovo" | "new"] => :request(:restart)
+    else => :request(:answer(words.join(" ")))
+  }
+}

@@ -1,0 +1,74 @@
+// The course of an inquiry. Nothing here knows which language the caller reads.
+import ./command { Request }
+import ./journey { Route }
+import ./names
+import ./results { Anchor, Query, Results }
+import ./swiss_time { Instant }
+import ./timetable { StationId, Timetable }
+import ./travel_time
+
+pub type Stage = station(StationQuestion) | time(Route) | results(Results)
+
+// Asks for the origin, or for the destination once the origin is known. `choices` has the stations
+// that the last answer may have meant.
+pub data StationQuestion { origin: StationId? = none, choices: List<StationId> = [] }
+
+pub type Problem =
+  | unknown_station
+  | same_station
+  | no_such_number
+  | unknown_time
+  | outside_timetable
+  | no_connection
+
+pub fn Stage.first() -> Stage { :station(StationQuestion {}) }
+
+// Fails with a Problem if the request can't be met, and the caller then stays where they are.
+pub fn Stage.after(self, timetable: Timetable, request: Request, now: Instant) -> Stage {
+  match (self, request) {
+    (_, :restart) => Stage.first()
+    (:station(question), :answer(text)) => question.answered(timetable, text)
+    (:time(route), :answer(text)) => :results(search(timetable, route, text, now))
+    (:results(_), :answer(_)) => self
+  }
+}
+
+fn StationQuestion.answered(self, timetable: Timetable, text: Str) -> Stage {
+  if text.is_empty() { return :station(self) }
+  if text.to_int() is some(number) and not @choices.is_empty() {
+    return @chosen(numbered(@choices, number))
+  }
+
+  match names.look_up(timetable.stations, text) {
+    :found(station) => @chosen(station)
+    :unsure(choices) => :station(StationQuestion { origin: @origin, choices })
+    :unknown => fail Problem.unknown_station
+  }
+}
+
+fn StationQuestion.chosen(self, station: StationId) -> Stage {
+  origin = @origin else return :station(StationQuestion { origin: station })
+  if station == origin { fail Problem.same_station }
+  :time(Route { origin, destination: station })
+}
+
+// Callers count from 1.
+fn numbered<T: Copy>(items: [T], number: Int) -> T {
+  if not 1 <= number <= items.size { fail Problem.no_such_number }
+  items[number - 1]
+}
+
+fn search(timetable: Timetable, route: Route, text: Str, now: Instant) -> Results {
+  anchor = travel_time.parse(text, now) else fail Problem.unknown_time
+  if not can_answer(timetable, anchor) { fail Problem.outside_timetable }
+  query = Query { route, not_before: swiss_time.instant_at(timetable.period.first, 0) }
+  Results.find(timetable, query, anchor) else fail Problem.no_connection
+}
+
+// A departure after the timetable's last day is searched for, since that day's night trains run on.
+fn can_answer(timetable: Timetable, anchor: Anchor) -> Bool {
+  match anchor {
+    :leave_from(start) => swiss_time.date_at(start) >= timetable.period.first
+    :arrive_by(deadline) => timetable.period.has(swiss_time.date_at(deadline))
+  }
+}

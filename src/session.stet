@@ -1,0 +1,42 @@
+// One caller's language and inquiry, and the reply to each of their lines.
+import ./command { Command, Request }
+import ./dialogue { Stage }
+import ./language { Language, negotiate }
+import ./reply { Reply }
+import ./swiss_time { Instant }
+import ./timetable { Timetable }
+import ./wording { Voice }
+
+pub type Session { language: Language? = none, stage: Stage = Stage.first() }
+
+pub fn Session.new() -> Session { Session {} }
+
+pub fn Session.respond(edit self, timetable: Timetable, command: Command, now: Instant) -> Reply {
+  // Changing the language keeps the results, and the caller's place in them.
+  claim if command is :language(_) { @stage == old @stage }
+  claim if command is :language(some(chosen)) { @language == chosen }
+
+  match command {
+    :language(wish) => @switch_to(timetable, wish)
+    :quit => wording.farewell(@language)
+    :request(request) => @carry_out(timetable, request, now)
+  }
+}
+
+fn Session.switch_to(edit self, timetable: Timetable, wish: Language?) -> Reply {
+  language = wish else return wording.language_offer(@language)
+  @language = language
+  Voice { timetable, language }.screen(@stage)
+}
+
+fn Session.carry_out(edit self, timetable: Timetable, request: Request, now: Instant) -> Reply {
+  language = @language
+    else return @switch_to(timetable, if request is :answer(text) { negotiate(text) } else { none })
+
+  voice = Voice { timetable, language }
+  @stage = @stage.after(timetable, request, now) catch problem {
+    return voice.refusal(problem, @stage)
+  }
+
+  voice.screen(@stage)
+}

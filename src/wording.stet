@@ -1,0 +1,149 @@
+// Everything that the server says, in each language.
+part wording/journeys
+
+import ./dialogue { Problem, Stage, StationQuestion }
+import ./journey { Route }
+import ./language { Language }
+import ./reply { Reply, Status }
+import ./timetable { StationId, Timetable }
+
+const languages = "Deutsch (de), français (fr), italiano (it), English (en)"
+
+pub fn greeting() -> Reply {
+  Reply {
+    status: :which_language,
+    lines: ["Fahrplanauskunft / Horaires / Orari / Journey inquiry", "{languages}?"],
+  }
+}
+
+// Answers a wish for a language that we don't speak.
+pub fn language_offer(current: Language?) -> Reply {
+  language = current else return greeting()
+  hint = language.pick(
+    "Zum Beispiel: sprache fr",
+    "Par exemple : langue de",
+    "Per esempio: lingua de",
+    "For example: language de",
+  )
+  Reply { status: :not_understood, lines: [languages, hint] }
+}
+
+pub fn farewell(language: Language?) -> Reply {
+  wish = language.map(
+    chosen => chosen.pick("Gute Reise!", "Bon voyage !", "Buon viaggio!", "Have a good trip!")
+  )
+  Reply { status: :goodbye, lines: [wish else "Adieu!"] }
+}
+
+pub data Voice { timetable: read Timetable, language: Language }
+
+fn Voice.say(self, de: Str, fr: Str, it: Str, en: Str) -> Text { @language.pick(de, fr, it, en) }
+
+fn Voice.station(self, id: StationId) -> Text { @timetable.stations[id].name_in(@language) }
+
+fn Voice.route(self, route: Route) -> Text {
+  "{@station(route.origin)} → {@station(route.destination)}"
+}
+
+// Shows where the inquiry stands. The last line says what the caller can do next.
+pub fn Voice.screen(self, stage: Stage) -> Reply {
+  (status, lines): (Status, List<Text>) = match stage {
+    :station(question) => @station_question(question)
+    :time(route) => (:which_time, [@route(route)])
+    :results(results) => (:list, @list(results))
+  }
+
+  Reply { status, lines: lines + [@prompt(stage)] }
+}
+
+fn Voice.station_question(self, question: StationQuestion) -> (Status, List<Text>) {
+  StationQuestion { origin, choices } = question
+  if not choices.is_empty() {
+    return (
+      :which_station,
+      List.filled_by(choices.size, index => "{index + 1}  {@station(choices[index])}"),
+    )
+  }
+
+  if origin is some(id) {
+    (:which_destination, ["{@station(id)} → …"])
+  } else {
+    (:which_origin, [])
+  }
+}
+
+fn Voice.prompt(self, stage: Stage) -> Text {
+  match stage {
+    :station(question) if not question.choices.is_empty() => @say(
+      "Welchen Bahnhof meinen Sie? (Nummer oder Name)",
+      "De quelle gare s'agit-il ? (numéro ou nom)",
+      "Quale stazione intende? (numero o nome)",
+      "Which station do you mean? (number or name)",
+    )
+    :station(StationQuestion { origin: none, .. }) =>
+      @say("Von wo reisen Sie ab?", "D'où partez-vous ?", "Da dove parte?", "Where from?")
+    :station(_) => @say("Wohin reisen Sie?", "Où allez-vous ?", "Dove va?", "Where to?")
+    :time(_) => @say(
+      "Wann? (jetzt | 08:30 | morgen 08:30 | ankunft 5.3.2027 17:00)",
+      "Quand ? (maintenant | 8h30 | demain 8h30 | arrivée 5.3.2027 17h)",
+      "Quando? (adesso | 08:30 | domani 08:30 | arrivo 5.3.2027 17:00)",
+      "When? (now | 08:30 | tomorrow 08:30 | arrive 2027-03-05 17:00)",
+    )
+    :results(_) => @say("neu | ende", "nouveau | fin", "nuovo | fine", "new | quit")
+  }
+}
+
+pub fn Voice.refusal(self, problem: Problem, stage: Stage) -> Reply {
+  status: Status = match problem {
+    :outside_timetable | :no_connection => :nothing_found
+    :unknown_station | :same_station | :no_such_number | :unknown_time => :not_understood
+  }
+
+  Reply { status, lines: [@problem(problem), @prompt(stage)] }
+}
+
+fn Voice.problem(self, problem: Problem) -> Text {
+  match problem {
+    :unknown_station => @say(
+      "Dieser Bahnhof ist unbekannt.",
+      "Cette gare est inconnue.",
+      "Questa stazione è sconosciuta.",
+      "That station isn't known.",
+    )
+    :same_station => @say(
+      "Start und Ziel sind gleich.",
+      "Le départ et la destination sont identiques.",
+      "La partenza e la destinazione coincidono.",
+      "That is where you start.",
+    )
+    :no_such_number => @say(
+      "Diese Nummer steht nicht in der Liste.",
+      "Ce numéro n'est pas dans la liste.",
+      "Questo numero non è nell'elenco.",
+      "That number isn't in the list.",
+    )
+    :unknown_time => @say(
+      "Datum oder Zeit nicht verstanden.",
+      "Date ou heure non comprise.",
+      "Data o ora non riconosciuta.",
+      "That date or time wasn't understood.",
+    )
+    :outside_timetable => @validity()
+    :no_connection => @say(
+      "Keine Verbindung. ",
+      "Aucune relation. ",
+      "Nessun collegamento. ",
+      "There is no connection. ",
+    ) + @validity()
+  }
+}
+
+fn Voice.validity(self) -> Text {
+  (first, last) = (@date(@timetable.period.first), @date(@timetable.period.last))
+  @say(
+    "Der Fahrplan gilt von {first} bis {last}.",
+    "L'horaire est valable du {first} au {last}.",
+    "L'orario è valido da {first} a {last}.",
+    "The timetable runs from {first} to {last}.",
+  )
+}
