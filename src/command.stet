@@ -4,7 +4,7 @@ import unicode
 import ./language { Language, negotiate }
 
 // What the caller can say to move the inquiry on. Any line that isn't a keyword is an answer.
-pub type Request = answer(Text) | restart
+pub type Request = answer(Text) | restart | earlier | later | back
 
 // `language` holds none if the caller named no language that we speak.
 pub type Command = language(Language?) | quit | request(Request)
@@ -16,6 +16,10 @@ pub fn parse(line: Str) -> Command {
     ["sprache" | "langue" | "lingua" | "language", ..] => :language(negotiate(words[1..].join(" ")))
     ["ende" | "fin" | "fine" | "quit"] => :quit
     ["neu" | "nouveau" | "nuovo" | "new"] => :request(:restart)
+    ["fruher" | "frueher" | "prima" | "earlier" | "-"] | ["plus", "tot"] => :request(:earlier)
+    ["spater" | "spaeter" | "dopo" | "later" | "+"] | ["plus", "tard"] => :request(:later)
+    ["zuruck" | "zurueck" | "retour" | "indietro" | "back"] => :request(:back)
+    ["details" | "dettagli", number] => :request(:answer(number))
     else => :request(:answer(words.join(" ")))
   }
 }

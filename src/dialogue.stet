@@ -1,13 +1,15 @@
 // The course of an inquiry. Nothing here knows which language the caller reads.
 import ./command { Request }
-import ./journey { Route }
+import ./journey { Journey, Route }
 import ./names
 import ./results { Anchor, Query, Results }
 import ./swiss_time { Instant }
 import ./timetable { StationId, Timetable }
 import ./travel_time
 
-pub type Stage = station(StationQuestion) | time(Route) | results(Results)
+pub type Stage = station(StationQuestion) | time(Route) | results(Results, View)
+
+pub type View = list | details(Journey)
 
 // Asks for the origin, or for the destination once the origin is known. `choices` has the stations
 // that the last answer may have meant.
@@ -20,6 +22,10 @@ pub type Problem =
   | unknown_time
   | outside_timetable
   | no_connection
+  | no_earlier
+  | no_later
+  | no_results_yet
+  | unknown_command
 
 pub fn Stage.first() -> Stage { :station(StationQuestion {}) }
 
@@ -27,10 +33,34 @@ pub fn Stage.first() -> Stage { :station(StationQuestion {}) }
 pub fn Stage.after(self, timetable: Timetable, request: Request, now: Instant) -> Stage {
   match (self, request) {
     (_, :restart) => Stage.first()
+    (_, :back) => @previous()
     (:station(question), :answer(text)) => question.answered(timetable, text)
-    (:time(route), :answer(text)) => :results(search(timetable, route, text, now))
-    (:results(_), :answer(_)) => self
+    (:time(route), :answer(text)) => :results(search(timetable, route, text, now), :list)
+    (:results(results, view), :answer(text)) => :results(results, view.answered(results, text))
+    (:results(results, _), :earlier) =>
+      :results(results.earlier(timetable) else fail Problem.no_earlier, :list)
+    (:results(results, _), :later) =>
+      :results(results.later(timetable) else fail Problem.no_later, :list)
+    (_, :earlier | :later) => fail Problem.no_results_yet
   }
+}
+
+fn Stage.previous(self) -> Stage {
+  match self {
+    :station(StationQuestion { origin, choices }) => if choices.is_empty() {
+      Stage.first()
+    } else {
+      :station(StationQuestion { origin })
+    }
+    :time(route) => :station(StationQuestion { origin: route.origin })
+    :results(results, :list) => :time(results.query.route)
+    :results(results, :details(_)) => :results(results, :list)
+  }
+}
+
+fn View.answered(self, results: Results, text: Str) -> View {
+  if text.is_empty() { return self }
+  :details(numbered(results.page, text.to_int() else fail Problem.unknown_command))
 }
 
 fn StationQuestion.answered(self, timetable: Timetable, text: Str) -> Stage {

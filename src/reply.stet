@@ -3,6 +3,7 @@
 
 pub table Status    | code: Int {
   list              | 210
+  details           | 211
   goodbye           | 221
   which_language    | 300
   which_origin      | 310
@@ -12,6 +13,7 @@ pub table Status    | code: Int {
   closing           | 421
   nothing_found     | 450
   not_understood    | 500
+  not_now           | 503
 }
 
 pub data Reply { status: Status, lines: List<Text> } where lines.size > 0

@@ -46,8 +46,10 @@ pub fn parse_clock(text: Str) -> ClockTime? {
   Int(hour) * 60 + Int(minute)
 }
 
-// Writes 08:05. In the hour that the clocks show twice, it adds which one is meant.
-pub fn clock_text(instant: Int) -> Text {
-  is_repeated = zurich.to_moment(local(instant)) is :ambiguous(_, _)
-  zurich.format(if is_repeated { "%H:%M %Z" } else { "%H:%M" }, Moment.from_ms(instant * 60_000))
+// Writes 08:05, followed by `mark`. In the hour that the clocks show twice, it adds which is meant.
+pub fn clock_text(instant: Int, mark: Str = "") -> Text {
+  moment = Moment.from_ms(instant * 60_000)
+  clock = zurich.format("%H:%M", moment) + mark
+  is_repeated = zurich.to_moment(local(instant)) is :ambiguous(..)
+  if is_repeated { "{clock} {zurich.offset_at(moment).name}" } else { clock }
 }

@@ -50,7 +50,8 @@ pub fn Voice.screen(self, stage: Stage) -> Reply {
   (status, lines): (Status, List<Text>) = match stage {
     :station(question) => @station_question(question)
     :time(route) => (:which_time, [@route(route)])
-    :results(results) => (:list, @list(results))
+    :results(results, :list) => (:list, @list(results))
+    :results(_, :details(journey)) => (:details, @details(journey))
   }
 
   Reply { status, lines: lines + [@prompt(stage)] }
@@ -89,14 +90,27 @@ fn Voice.prompt(self, stage: Stage) -> Text {
       "Quando? (adesso | 08:30 | domani 08:30 | arrivo 5.3.2027 17:00)",
       "When? (now | 08:30 | tomorrow 08:30 | arrive 2027-03-05 17:00)",
     )
-    :results(_) => @say("neu | ende", "nouveau | fin", "nuovo | fine", "new | quit")
+    :results(_, :list) => @say(
+      "Nummer für Details | früher | später | neu | ende",
+      "Numéro pour les détails | plus tôt | plus tard | nouveau | fin",
+      "Numero per i dettagli | prima | dopo | nuovo | fine",
+      "Number for details | earlier | later | new | quit",
+    )
+    :results(_, :details(_)) => @say(
+      "zurück | neu | ende",
+      "retour | nouveau | fin",
+      "indietro | nuovo | fine",
+      "back | new | quit",
+    )
   }
 }
 
 pub fn Voice.refusal(self, problem: Problem, stage: Stage) -> Reply {
   status: Status = match problem {
-    :outside_timetable | :no_connection => :nothing_found
-    :unknown_station | :same_station | :no_such_number | :unknown_time => :not_understood
+    :outside_timetable | :no_connection | :no_earlier | :no_later => :nothing_found
+    :unknown_station | :same_station | :no_such_number | :unknown_time | :unknown_command =>
+      :not_understood
+    :no_results_yet => :not_now
   }
 
   Reply { status, lines: [@problem(problem), @prompt(stage)] }
@@ -127,6 +141,30 @@ fn Voice.problem(self, problem: Problem) -> Text {
       "Date ou heure non comprise.",
       "Data o ora non riconosciuta.",
       "That date or time wasn't understood.",
+    )
+    :unknown_command => @say(
+      "Nicht verstanden.",
+      "Commande non comprise.",
+      "Comando non riconosciuto.",
+      "That wasn't understood.",
+    )
+    :no_results_yet => @say(
+      "Es gibt noch keine Ergebnisse.",
+      "Il n'y a pas encore de résultats.",
+      "Non ci sono ancora risultati.",
+      "There are no results yet.",
+    )
+    :no_earlier => @say(
+      "Keine frühere Verbindung.",
+      "Aucune relation plus tôt.",
+      "Nessun collegamento precedente.",
+      "There is no earlier journey.",
+    )
+    :no_later => @say(
+      "Keine spätere Verbindung.",
+      "Aucune relation plus tard.",
+      "Nessun collegamento successivo.",
+      "There is no later journey.",
     )
     :outside_timetable => @validity()
     :no_connection => @say(

@@ -23,7 +23,7 @@ fn Voice.date(self, date: Date) -> Text {
 // A time on a later day than the journey's first is marked, as in "00:14+1".
 fn clock_on(journey: Journey, instant: Int) -> Text {
   days = time.days_between(date_at(journey.departure()), date_at(instant))
-  if days == 0 { clock_text(instant) } else { "{clock_text(instant)}+{days}" }
+  clock_text(instant, mark: if days == 0 { "" } else { "+{days}" })
 }
 
 fn duration(minutes: Int) -> Text {
@@ -66,4 +66,65 @@ fn Voice.list(self, results: Results) -> List<Text> {
   }
 
   [@route(results.query.route)] + columns(rows)
+}
+
+fn Voice.details(self, journey: Journey) -> List<Text> {
+  summary: List<Text> = [
+    @route(Route { origin: journey.origin(), destination: journey.destination() }),
+    @date(date_at(journey.departure())),
+    duration(journey.arrival() - journey.departure()),
+    @changes(journey),
+  ]
+
+  // These are lined up across the whole journey, two for each leg.
+  var rows = List<List<Text>>()
+  for leg in journey.legs {
+    rows.push(
+      @stop_row(@say("ab", "dép.", "part.", "dep."), clock_on(journey, leg.departure()), leg.from)
+    )
+    rows.push(
+      @stop_row(@say("an", "arr.", "arr.", "arr."), clock_on(journey, leg.arrival()), leg.to)
+    )
+  }
+
+  stops = columns(rows)
+  var lines: List<Text> = [summary.join(", ")]
+  for index, leg in journey.legs {
+    if index > 0 { lines.push("   {@wait(journey.legs[index - 1], leg)}") }
+    lines.push("{index + 1}  {@train(leg)}{@start_day_note(leg)}")
+    lines.push("   {stops[2 * index]}")
+    lines.push("   {stops[2 * index + 1]}")
+  }
+
+  lines
+}
+
+fn Voice.stop_row(self, event: Str, clock: Str, stop: Stop) -> List<Text> {
+  [event, clock, @station(stop.station()), @platform(stop)]
+}
+
+fn Voice.train(self, leg: Leg) -> Text {
+  terminus = @timetable.lines[leg.line].stops.last() else panic("a leg's line has stops")
+  number = "{@say("Zug", "train", "treno", "train")} {leg.run.number}"
+  towards = @say("Richtung", "direction", "direzione", "towards")
+  "{@line_name(leg)}, {number}, {towards} {@station(terminus.station())}"
+}
+
+// Names the day that a train belongs to, if it's boarded after midnight.
+fn Voice.start_day_note(self, leg: Leg) -> Text {
+  if leg.run.day == date_at(leg.departure()) { return "" }
+  label = @say("Verkehrstag", "jour de circulation", "giorno di circolazione", "operating day")
+  " ({label} {@date(leg.run.day)})"
+}
+
+fn Voice.wait(self, off: Leg, onto: Leg) -> Text {
+  station = @timetable.stations[off.to.station()]
+  needed = duration(station.transfer_time(off.to.platform.hall, onto.from.platform.hall))
+  wait = duration(onto.departure() - off.arrival())
+  @say(
+    "Umsteigen: {wait} Wartezeit, davon {needed} für den Wechsel",
+    "Correspondance : {wait} d'attente, dont {needed} pour changer",
+    "Coincidenza: {wait} di attesa, di cui {needed} per il cambio",
+    "Change: {wait} wait, including {needed} for the transfer",
+  )
 }
