@@ -2,9 +2,13 @@
 import text_search
 import unicode
 import ./language { Language, negotiate }
+import ./swiss_time { ClockTime }
 
 // What the caller can say to move the inquiry on. Any line that isn't a keyword is an answer.
-pub type Request = answer(Text) | restart | earlier | later | back
+pub type Request = answer(Text) | restart | earlier | later | back | missed(Miss)
+
+// Which of the open journey's trains was missed, and when the caller really arrives at its station.
+pub data Miss { train: Int? = none, clock: ClockTime? = none }
 
 // `language` holds none if the caller named no language that we speak.
 pub type Command = language(Language?) | quit | request(Request)
@@ -20,6 +24,18 @@ pub fn parse(line: Str) -> Command {
     ["spater" | "spaeter" | "dopo" | "later" | "+"] | ["plus", "tard"] => :request(:later)
     ["zuruck" | "zurueck" | "retour" | "indietro" | "back"] => :request(:back)
     ["details" | "dettagli", number] => :request(:answer(number))
+    ["verpasst" | "manque" | "perso" | "missed", ..] if parse_miss(words[1..]) is some(miss) =>
+      :request(:missed(miss))
     else => :request(:answer(words.join(" ")))
+  }
+}
+
+pub fn parse_miss(words: [Str]) -> Miss? {
+  match words {
+    [] => Miss {}
+    [word] if word.to_int() is some(train) => Miss { train }
+    [clock] => Miss { clock: try swiss_time.parse_clock(clock) }
+    [train, clock] => Miss { train: try train.to_int(), clock: try swiss_time.parse_clock(clock) }
+    else => none
   }
 }

@@ -1,15 +1,16 @@
 // The course of an inquiry. Nothing here knows which language the caller reads.
-import ./command { Request }
+import ./command { Miss, Request }
 import ./journey { Journey, Route }
 import ./names
+import ./replan
 import ./results { Anchor, Query, Results }
-import ./swiss_time { Instant }
+import ./swiss_time { ClockTime, Instant }
 import ./timetable { StationId, Timetable }
 import ./travel_time
 
 pub type Stage = station(StationQuestion) | time(Route) | results(Results, View)
 
-pub type View = list | details(Journey)
+pub type View = list | details(Journey) | which_missed(Journey, ClockTime?)
 
 // Asks for the origin, or for the destination once the origin is known. `choices` has the stations
 // that the last answer may have meant.
@@ -25,6 +26,7 @@ pub type Problem =
   | no_earlier
   | no_later
   | no_results_yet
+  | no_open_journey
   | unknown_command
 
 pub fn Stage.first() -> Stage { :station(StationQuestion {}) }
@@ -36,12 +38,22 @@ pub fn Stage.after(self, timetable: Timetable, request: Request, now: Instant) -
     (_, :back) => @previous()
     (:station(question), :answer(text)) => question.answered(timetable, text)
     (:time(route), :answer(text)) => :results(search(timetable, route, text, now), :list)
+    (:results(results, :which_missed(journey, clock)), :answer(text)) => {
+      miss = command.parse_miss(text.words().list()) else fail Problem.unknown_command
+      after_miss(timetable, results, journey, Miss {
+        train: miss.train,
+        clock: miss.clock else clock,
+      })
+    }
     (:results(results, view), :answer(text)) => :results(results, view.answered(results, text))
     (:results(results, _), :earlier) =>
       :results(results.earlier(timetable) else fail Problem.no_earlier, :list)
     (:results(results, _), :later) =>
       :results(results.later(timetable) else fail Problem.no_later, :list)
-    (_, :earlier | :later) => fail Problem.no_results_yet
+    (:results(results, :details(journey) | :which_missed(journey, _)), :missed(miss)) =>
+      after_miss(timetable, results, journey, miss)
+    (:results(_, :list), :missed(_)) => fail Problem.no_open_journey
+    (_, :earlier | :later | :missed(_)) => fail Problem.no_results_yet
   }
 }
 
@@ -53,20 +65,22 @@ fn Stage.previous(self) -> Stage {
       :station(StationQuestion { origin })
     }
     :time(route) => :station(StationQuestion { origin: route.origin })
-    :results(results, :list) => :time(results.query.route)
+    :results(results, :list) => :time(Route { ..results.query.route, after: none })
     :results(results, :details(_)) => :results(results, :list)
+    :results(results, :which_missed(journey, _)) => :results(results, :details(journey))
   }
 }
 
 fn View.answered(self, results: Results, text: Str) -> View {
   if text.is_empty() { return self }
-  :details(numbered(results.page, text.to_int() else fail Problem.unknown_command))
+  number = text.to_int() else fail Problem.unknown_command
+  :details(results.page[index_of(number, results.page.size)])
 }
 
 fn StationQuestion.answered(self, timetable: Timetable, text: Str) -> Stage {
   if text.is_empty() { return :station(self) }
   if text.to_int() is some(number) and not @choices.is_empty() {
-    return @chosen(numbered(@choices, number))
+    return @chosen(@choices[index_of(number, @choices.size)])
   }
 
   match names.look_up(timetable.stations, text) {
@@ -83,9 +97,9 @@ fn StationQuestion.chosen(self, station: StationId) -> Stage {
 }
 
 // Callers count from 1.
-fn numbered<T: Copy>(items: [T], number: Int) -> T {
-  if not 1 <= number <= items.size { fail Problem.no_such_number }
-  items[number - 1]
+fn index_of(number: Int, count: Size) -> Size {
+  if not 1 <= number <= count { fail Problem.no_such_number }
+  number - 1
 }
 
 fn search(timetable: Timetable, route: Route, text: Str, now: Instant) -> Results {
@@ -101,4 +115,19 @@ fn can_answer(timetable: Timetable, anchor: Anchor) -> Bool {
     :leave_from(start) => swiss_time.date_at(start) >= timetable.period.first
     :arrive_by(deadline) => timetable.period.has(swiss_time.date_at(deadline))
   }
+}
+
+fn after_miss(timetable: Timetable, results: Results, journey: Journey, miss: Miss) -> Stage {
+  // With no number, the caller means a direct journey's train, or the only change.
+  trains = journey.legs.size
+  if miss.train is none and trains > 2 {
+    return :results(results, :which_missed(journey, miss.clock))
+  }
+
+  missed = index_of(miss.train else trains, trains)
+  query = replan.query_after_miss(results.query.route, journey, missed, miss.clock)
+  :results(
+    Results.find(timetable, query, :leave_from(query.not_before)) else fail Problem.no_connection,
+    :list,
+  )
 }

@@ -8,6 +8,11 @@ pub data Leg { line: Size, run: Run, from: Stop, to: Stop }
 pub fn Leg.departure(self) -> Int { @run.start + @from.departs }
 pub fn Leg.arrival(self) -> Int { @run.start + @to.arrives }
 
+// Getting off a train.
+pub data Arrival { hall: Hall, time: Int }
+
+pub fn Leg.alighting(self) -> Arrival { Arrival { hall: @to.platform.hall, time: @arrival() } }
+
 pub data Journey { legs: List<Leg> } where legs.size > 0
 
 pub fn Journey.last_leg(self) -> Leg { @legs[@legs.size - 1] }
@@ -25,23 +30,25 @@ pub spec fn is_scheduled(timetable: Timetable, leg: Leg) -> Bool {
     and leg.from.departs < leg.to.arrives
 }
 
-// Both trains are at one station, with its transfer time for their platforms between them.
-pub spec fn allows_change(timetable: Timetable, off: Leg, onto: Leg) -> Bool {
-  off.to.station() == onto.from.station()
-    and off.to.station() < timetable.stations.size
-    and onto.departure() - off.arrival() >= timetable.stations[off.to.station()].transfer_time(
-      off.to.platform.hall, onto.from.platform.hall,
-    )
+// The train leaves from the same station, at least its transfer time after the arrival.
+pub spec fn allows_change(timetable: Timetable, off: Arrival, onto: Leg) -> Bool {
+  station = onto.from.station()
+  off.hall.station == station
+    and station < timetable.stations.size
+    and onto.departure() - off.time
+      >= timetable.stations[station].transfer_time(off.hall, onto.from.platform.hall)
 }
 
 pub spec fn is_possible(timetable: Timetable, journey: Journey) -> Bool {
   (every i in 0..journey.legs.size { is_scheduled(timetable, journey.legs[i]) })
     and every i in 1..journey.legs.size {
-      allows_change(timetable, journey.legs[i - 1], journey.legs[i])
+      allows_change(timetable, journey.legs[i - 1].alighting(), journey.legs[i])
     }
 }
 
-pub data Route { origin: StationId, destination: StationId }
+// `after` is set if the traveler comes to the origin by train, so that boarding there is a change
+// too.
+pub data Route { origin: StationId, destination: StationId, after: Arrival? = none }
 
 // A traveler who is at the route's origin from `start` on can make this journey.
 pub spec fn can_take(timetable: Timetable, route: Route, start: Int, journey: Journey) -> Bool {
@@ -49,4 +56,5 @@ pub spec fn can_take(timetable: Timetable, route: Route, start: Int, journey: Jo
     and journey.origin() == route.origin
     and journey.destination() == route.destination
     and journey.departure() >= start
+    and (if route.after is some(off) { allows_change(timetable, off, journey.legs[0]) })
 }

@@ -10,6 +10,7 @@ pub table Status    | code: Int {
   which_destination | 311
   which_time        | 312
   which_station     | 320
+  which_train       | 321
   closing           | 421
   nothing_found     | 450
   not_understood    | 500

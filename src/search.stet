@@ -3,19 +3,20 @@
 // The search is breadth-first: it tries all journeys of one train, then of two, and so on. It keeps
 // a journey only if that reaches a hall sooner than any before it. Comparing whole stations would
 // be wrong, since a later arrival in the right hall can catch a train that an earlier one misses.
-import ./journey { Journey, Leg, Route }
+import ./journey { Arrival, Journey, Leg, Route }
 import ./timetable { Hall, StationId, Timetable }
 
-// Where a traveler is, and since when. `hall` is none at the start, when any platform will do.
-data Position { station: StationId, hall: Hall?, since: Int }
+// Where a traveler is, the earliest that they may leave, and the train that brought them, if any.
+data Position { station: StationId, start: Int, after: Arrival? }
 
 fn position_after(leg: Leg) -> Position {
-  Position { station: leg.to.station(), hall: leg.to.platform.hall, since: leg.arrival() }
+  Position { station: leg.to.station(), start: leg.arrival(), after: leg.alighting() }
 }
 
 // Returns when the traveler can first board a train in `hall`.
 fn Position.ready_at(self, timetable: Timetable, hall: Hall) -> Int {
-  @since + timetable.stations[@station].transfer_time(@hall else return @since, hall)
+  off = @after else return @start
+  max(@start, off.time + timetable.stations[@station].transfer_time(off.hall, hall))
 }
 
 // Returns the rides on each line's next train, to each of its later stops.
@@ -54,8 +55,8 @@ pub fn earliest_arrival(timetable: Timetable, route: Route, start: Int) -> Journ
   var reached = Reached {}, next = 0
   reached.extend([], onward_legs(timetable, Position {
     station: route.origin,
-    hall: none,
-    since: start,
+    start,
+    after: route.after,
   }))
 
   while next < reached.journeys.size {

@@ -46,6 +46,11 @@ test "a bad answer leaves the question open" {
     ("en|Genf|Bern", "0000-01-01", 450),
     ("en|Genf|Bern", "9999-12-31 23:59", 450),
     ("en|Genf|Bern", "later", 503),
+    ("en|Genf|Bern|now", "missed", 503),
+    ("en|Genf|Bern|now|1", "missed 2", 500),
+    ("en|Genf|Bern|now|1", "missed 1 25:00", 500),
+    ("en|Genf|Bern|now|1|missed", "earlier", 450),
+    ("en|Bern|Thun|2027-12-11 23:30|1", "missed", 450),
     ("en|Genf|Bern|now", "5", 500),
     ("en|Genf|Bern|now", "Thun", 500),
     ("en|Bern|Thun|2026-12-13", "earlier", 450),
@@ -104,7 +109,7 @@ test "details give trains, platforms and waits" {
     "2  IRN 3, train 9035, towards Basel SBB",
     "   dep.  02:40+1  Olten      platform 11",
     "   arr.  03:10+1  Basel SBB  platform 11",
-    "back | new | quit",
+    "missed [number] [arrival time] | back | new | quit",
   ]
 }
 
@@ -127,7 +132,13 @@ test "a wait is real time on the nights when the clocks change" {
 }
 
 test "changing the language keeps the page and the open journey" {
-  steps = each("Basel", "Genf|Chur|now|later|later", "Genf|Chur|now|earlier|3")
+  steps = each(
+    "Basel",
+    "Genf|Chur|now|later|later",
+    "Genf|Chur|now|earlier|3",
+    "Genf|St. Moritz|now|1|missed",
+    "Genf|Chur|now|1|missed 2",
+  )
   var switcher = Caller("de|{steps}"), native = Caller("it|{steps}")
   expect switcher.say("sprache rm, it") == native.say("")
   expect switcher.say("back") == native.say("back")
@@ -137,4 +148,34 @@ test "back undoes one step at a time" {
   var caller = Caller("en|Genf|Bern|now|1")
   for code in [210, 312, 311, 310, 310] { expect caller.say("back").status.code == code }
   expect caller.say("Genf|Basel|back").status == :which_destination
+}
+
+test "a missed change is replanned from its station" {
+  var caller = Caller("en|Genf|Basel SBB|23:30|1")
+  replanned = caller.say(each("missed", "verpasst 2", "manqué 2h40", "perso 2 02:40"))
+  expect replanned.lines[..3] == [
+    "Olten → Basel SBB",
+    "Replanned from your arrival: Olten, Sat 2027-01-09 02:40",
+    "1  Sat 2027-01-09  03:40 → 04:10  30 min  platform 11  direct  IRN 3",
+  ]
+  expect caller.say("later|earlier") == replanned
+}
+
+test "with several changes, the server asks which train was missed, and remembers the time" {
+  var caller = Caller("en|Bern|St. Moritz|arrive 14:00|4")
+  expect caller.say("missed 12:55").lines == [
+    "1  09:31  Bern                 IC 1",
+    "2  10:38  Zurich Main Station  IC 3",
+    "3  11:58  Chur                 IR 38",
+    "Which train did you miss? (number)",
+  ]
+
+  // A change at Chur takes four minutes, which is one too many for the 12:58.
+  expect caller.say("3").lines[2].starts_with("1  Fri 2027-01-08  13:58")
+}
+
+test "asking for a new time forgets the missed train" {
+  var caller = Caller("en|Bern|Thun")
+  first = caller.say("now")
+  expect caller.say("1|missed|back|now") == first
 }

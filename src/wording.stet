@@ -52,6 +52,7 @@ pub fn Voice.screen(self, stage: Stage) -> Reply {
     :time(route) => (:which_time, [@route(route)])
     :results(results, :list) => (:list, @list(results))
     :results(_, :details(journey)) => (:details, @details(journey))
+    :results(_, :which_missed(journey, _)) => (:which_train, @boardings(journey))
   }
 
   Reply { status, lines: lines + [@prompt(stage)] }
@@ -97,10 +98,16 @@ fn Voice.prompt(self, stage: Stage) -> Text {
       "Number for details | earlier | later | new | quit",
     )
     :results(_, :details(_)) => @say(
-      "zurück | neu | ende",
-      "retour | nouveau | fin",
-      "indietro | nuovo | fine",
-      "back | new | quit",
+      "verpasst [Nummer] [Ankunftszeit] | zurück | neu | ende",
+      "manqué [numéro] [heure d'arrivée] | retour | nouveau | fin",
+      "perso [numero] [ora di arrivo] | indietro | nuovo | fine",
+      "missed [number] [arrival time] | back | new | quit",
+    )
+    :results(_, :which_missed(..)) => @say(
+      "Welchen Zug haben Sie verpasst? (Nummer)",
+      "Quel train avez-vous manqué ? (numéro)",
+      "Quale treno ha perso? (numero)",
+      "Which train did you miss? (number)",
     )
   }
 }
@@ -110,7 +117,7 @@ pub fn Voice.refusal(self, problem: Problem, stage: Stage) -> Reply {
     :outside_timetable | :no_connection | :no_earlier | :no_later => :nothing_found
     :unknown_station | :same_station | :no_such_number | :unknown_time | :unknown_command =>
       :not_understood
-    :no_results_yet => :not_now
+    :no_results_yet | :no_open_journey => :not_now
   }
 
   Reply { status, lines: [@problem(problem), @prompt(stage)] }
@@ -153,6 +160,12 @@ fn Voice.problem(self, problem: Problem) -> Text {
       "Il n'y a pas encore de résultats.",
       "Non ci sono ancora risultati.",
       "There are no results yet.",
+    )
+    :no_open_journey => @say(
+      "Öffnen Sie zuerst Ihre Verbindung.",
+      "Ouvrez d'abord votre relation.",
+      "Apra prima il suo collegamento.",
+      "Open your journey first.",
     )
     :no_earlier => @say(
       "Keine frühere Verbindung.",

@@ -3,7 +3,7 @@ part of wording
 
 import time { Date }
 import unicode
-import ../journey { Journey, Leg }
+import ../journey { Arrival, Journey, Leg }
 import ../results { Results }
 import ../swiss_time { clock_text, date_at }
 import ../timetable { Stop }
@@ -65,7 +65,35 @@ fn Voice.list(self, results: Results) -> List<Text> {
     ])
   }
 
-  [@route(results.query.route)] + columns(rows)
+  var heading: List<Text> = [@route(results.query.route)]
+  if results.query.route.after is some(arrival) { heading.push(@replanned_note(arrival)) }
+  heading + columns(rows)
+}
+
+// Says which arrival the new plan assumes, so that the caller can see if it's wrong.
+fn Voice.replanned_note(self, arrival: Arrival) -> Text {
+  when =
+    "{@station(arrival.hall.station)}, {@date(date_at(arrival.time))} {clock_text(arrival.time)}"
+  @say(
+    "Neu geplant ab Ihrer Ankunft: {when}",
+    "Recalculé depuis votre arrivée : {when}",
+    "Ricalcolato dal suo arrivo: {when}",
+    "Replanned from your arrival: {when}",
+  )
+}
+
+fn Voice.boardings(self, journey: Journey) -> List<Text> {
+  var rows = List<List<Text>>()
+  for index, leg in journey.legs {
+    rows.push([
+      "{index + 1}",
+      clock_on(journey, leg.departure()),
+      @station(leg.from.station()),
+      @line_name(leg),
+    ])
+  }
+
+  columns(rows)
 }
 
 fn Voice.details(self, journey: Journey) -> List<Text> {

@@ -1,0 +1,69 @@
+import ./fixtures { at }
+import ./model { Railway, Service, day_zero, outline, stop }
+import ./results { Results }
+import ./search
+import ./timetable { Station, Timetable }
+
+// The traveler is due at 00:10 in hall 0, and misses the 00:15. More trains leave `hall` every
+// minute. A change takes 5 minutes, or 8 between halls.
+fn junction(hall: Int) -> Timetable {
+  Railway {
+    stations: List.filled(3, Station { name: "", change: 5, walk: 3 }),
+    services: [
+      Service { stops: [stop(0, 0), stop(1, 10)], starts: [0] },
+      Service { stops: [stop(1, 0), stop(2, 10)], starts: [15] },
+      Service {
+        stops: [stop(1, 0, hall), stop(2, 10)],
+        starts: List.filled_by(60, minute => minute),
+      },
+    ],
+  }.timetable()
+}
+
+fn replanned(hall: Int, clock: ClockTime?) -> Results? {
+  route = Route { origin: 0, destination: 2 }
+  planned = try search.earliest_arrival(junction(hall), route, day_zero())
+  Results.find(junction(hall), query_after_miss(route, planned, 1, clock), :leave_from(0))
+}
+
+fn first_offer(hall: Int, clock: ClockTime?) -> Int? {
+  outline((try replanned(hall, clock)).page[0]).departure
+}
+
+test "the new plan allows the transfer time from the real arrival" {
+  expect first_offer(hall: 0, clock: 12) == 17
+  expect first_offer(hall: 1, clock: 12) == 20
+}
+
+test "without a time, the traveler arrives as the missed train leaves" {
+  expect first_offer(hall: 0, clock: none) == 20
+  expect first_offer(hall: 1, clock: none) == 23
+}
+
+test "the missed train isn't offered again, even to a traveler who was on time" {
+  expect first_offer(hall: 0, clock: each(5, 10)) == 16
+}
+
+test "when the delay grows, the second plan still allows for the walk from the late train" {
+  first = try replanned(hall: 1, clock: 20)
+  query = query_after_miss(first.query.route, first.page[0], missed: 0, clock: 30)
+  second = try Results.find(junction(1), query, :leave_from(0))
+  expect outline(second.page[0]).departure == 38
+}
+
+test "a told time is on the day that makes sense" {
+  expect told_instant(10, at("2027-01-08 23:55")) == at("2027-01-09 00:10")
+  expect told_instant(23 * 60 + 58, at("2027-01-09 00:02")) == at("2027-01-08 23:58")
+  expect told_instant(8 * 60, at("2027-01-08 19:00")) == at("2027-01-09 08:00")
+}
+
+test "in the hour that comes twice, a told time is the later one" {
+  due = at("2027-10-31 02:50")
+  expect told_instant(2 * 60 + 10, due) == due + 20
+}
+
+test "a delay of under 22 hours is read back exactly" (due_clock: ClockTime, delay: u16) {
+  due = at("2027-01-08 00:00") + due_clock
+  minutes = Int(delay) % (22 * 60)
+  expect told_instant((due_clock + minutes) % 1440, due) == due + minutes
+}
