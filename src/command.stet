@@ -11,13 +11,17 @@ pub type Request = answer(Text) | restart | earlier | later | back | missed(Miss
 pub data Miss { train: Int? = none, clock: ClockTime? = none }
 
 // `language` holds none if the caller named no language that we speak.
-pub type Command = language(Language?) | quit | request(Request)
+pub type Command = language(Language?) | help(asked_in: Language) | quit | request(Request)
 
 pub fn parse(line: Str) -> Command {
   folded = text_search.fold(line)
   words = unicode.words(folded)
   match words {
     ["sprache" | "langue" | "lingua" | "language", ..] => :language(negotiate(words[1..].join(" ")))
+    ["hilfe"] => :help(:de)
+    ["aide"] => :help(:fr)
+    ["aiuto"] => :help(:it)
+    ["help" | "?"] => :help(:en)
     ["ende" | "fin" | "fine" | "quit"] => :quit
     ["neu" | "nouveau" | "nuovo" | "new"] => :request(:restart)
     ["fruher" | "frueher" | "prima" | "earlier" | "-"] | ["plus", "tot"] => :request(:earlier)

@@ -4,6 +4,7 @@
 pub table Status    | code: Int {
   list              | 210
   details           | 211
+  help              | 214
   goodbye           | 221
   which_language    | 300
   which_origin      | 310

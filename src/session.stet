@@ -18,6 +18,8 @@ pub fn Session.respond(edit self, timetable: Timetable, command: Command, now: I
 
   match command {
     :language(wish) => @switch_to(timetable, wish)
+    :help(asked_in) =>
+      Voice { timetable, language: @language else asked_in }.help(@language.map(_ => @stage))
     :quit => wording.farewell(@language)
     :request(request) => @carry_out(timetable, request, now)
   }

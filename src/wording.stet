@@ -1,5 +1,5 @@
 // Everything that the server says, in each language.
-part wording/journeys
+part wording/help, wording/journeys
 
 import ./dialogue { Problem, Stage, StationQuestion }
 import ./journey { Route }
@@ -12,7 +12,11 @@ const languages = "Deutsch (de), français (fr), italiano (it), English (en)"
 pub fn greeting() -> Reply {
   Reply {
     status: :which_language,
-    lines: ["Fahrplanauskunft / Horaires / Orari / Journey inquiry", "{languages}?"],
+    lines: [
+      "Fahrplanauskunft / Horaires / Orari / Journey inquiry",
+      "? = Hilfe / aide / aiuto / help",
+      "{languages}?",
+    ],
   }
 }
 

@@ -1,0 +1,55 @@
+// The help page.
+part of wording
+
+// `stage` is none while the caller has yet to choose a language.
+pub fn Voice.help(self, stage: Stage?) -> Reply {
+  page = @say(
+    """
+      Bahnhöfe und Befehle werden in allen vier Sprachen verstanden.
+      2                 Verbindung 2 öffnen
+      früher            vorherige Seite
+      später            nächste Seite
+      verpasst 2 09:15  Zug 2 der geöffneten Verbindung verpasst, Ankunft dort um 09:15
+      zurück            einen Schritt zurück
+      neu               neue Anfrage
+      sprache fr        Sprache wechseln (de, fr, it, en)
+      ende              beenden
+      """,
+    """
+      Les gares et les commandes sont comprises dans les quatre langues.
+      2              ouvrir la relation 2
+      plus tôt       page précédente
+      plus tard      page suivante
+      manqué 2 9h15  train 2 de la relation ouverte manqué, arrivée sur place à 9h15
+      retour         revenir d'une étape
+      nouveau        nouvelle recherche
+      langue de      changer de langue (de, fr, it, en)
+      fin            quitter
+      """,
+    """
+      Stazioni e comandi sono riconosciuti in tutte e quattro le lingue.
+      2              aprire il collegamento 2
+      prima          pagina precedente
+      dopo           pagina successiva
+      perso 2 09:15  perso il treno 2 del collegamento aperto, arrivo sul posto alle 09:15
+      indietro       tornare indietro di un passo
+      nuovo          nuova ricerca
+      lingua de      cambiare lingua (de, fr, it, en)
+      fine           uscire
+      """,
+    """
+      Stations and commands are understood in all four languages.
+      2               open journey 2
+      earlier         previous page
+      later           next page
+      missed 2 09:15  train 2 of the open journey was missed, and you get there at 09:15
+      back            go back one step
+      new             start a new inquiry
+      language de     change the language (de, fr, it, en)
+      quit            end the call
+      """,
+  )
+
+  prompt = stage.map(current => @prompt(current)) else "{languages}?"
+  Reply { status: :help, lines: page.lines().map(line => copy line) + [prompt] }
+}
