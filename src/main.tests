@@ -1,4 +1,5 @@
 // These tests run the real main on a simulated network and clock.
+import tasks
 import server/scenarios { checkpoint, send_sigterm, wait, write_bytes }
 
 fn with_server(scenario: fn()) {
@@ -21,6 +22,36 @@ test "the server asks for a language until it gets one that it speaks" with scen
 
     reply = write_bytes("a", "fine\r\nBern\r\n", 1s)
     expect reply.bytes() == "221 Buon viaggio!\r\n" and reply.is_closed()
+  })
+}
+
+test "callers who talk at the same time keep their own languages and results" with scenarios {
+  calls = [
+    ("de\nGinevra\n", "Bern", "Genf → Bern"),
+    ("fr\nChur\n", "Zug", "Coire → Zoug"),
+    ("it\nLuzern\n", "Brig", "Lucerna → Briga"),
+  ]
+  with_server(() => {
+    replies = simulate(only: [], () => tasks.map_index(calls.size, index => {
+      caller = "caller-{index}"
+      _ = send(caller, calls[index].0)
+      _ = send(caller, "{calls[index].1}\n2027-03-05 08:00\n")
+      send(caller, "later\n")
+    }))
+
+    for index, (_, _, heading) in calls { expect replies[index].starts_with("210-{heading}\r\n") }
+  })
+}
+
+test "a line may arrive in pieces, and bytes that aren't text are just a bad answer"
+    with scenarios {
+  with_server(() => {
+    _ = send("a", "en\n")
+    expect write_bytes("a", [0xff, 0, 0x1b, '\n'], 1s).bytes().starts_with("500-")
+
+    name = "Genève\n".bytes
+    expect write_bytes("a", name[..4], 1s).bytes() == ""
+    expect write_bytes("a", name[4..], 1s).bytes().starts_with("311-Geneva")
   })
 }
 

@@ -198,3 +198,27 @@ test "before a language is chosen, help comes in the language that it's asked in
   expect caller.say("aiuto").lines[0].starts_with("Stazioni e comandi")
   expect caller.say("?").lines.last() == wording.greeting().lines.last()
 }
+
+const phrases = [
+  "", "1", "2", "4", "later", "earlier", "missed", "missed 1", "missed 2 03:00", "back", "new", "?",
+  "Zürich", "Locarno", "now", "arrive 2027-07-01", "language fr", "lingua it",
+]
+
+type Utterance = phrase(u8) | noise(Text)
+
+test "whatever is said, a refusal changes nothing and no line breaks the framing" (
+  utterances: List<Utterance>,
+) {
+  var caller = Caller("de|Zermatt|St. Moritz|now|1")
+  for utterance in utterances {
+    line = match utterance {
+      :phrase(index) => phrases[Int(index) % phrases.size]
+      :noise(text) => text[..]
+    }
+
+    before = copy caller.session
+    reply = caller.session.respond(caller.swiss, command.parse(line), at("2027-01-08 08:00"))
+    if reply.status.code >= 400 { expect caller.session == before }
+    expect reply.lines.all(text => not text.has('\r') and not text.has('\n'))
+  }
+}

@@ -12,12 +12,96 @@ fn main() {
     else panic("the server didn't start")
   if Exec.stream(server, :output)?.next() is none { panic("the server didn't start") }
 
-  client = net.connect("127.0.0.1", port)
-  if not (client.next() else []).starts_with("300") { panic("no greeting") }
+  check_many_callers(port)
+  check_longest_lines(port)
+  check_whole_year(port)
 
   // On Windows, :term is a kill.
   stopped = exec.stop(server, :term, 10s)
   if stopped is not :exited(0) and Process.system() is not :windows {
     panic("the server didn't stop cleanly")
+  }
+}
+
+type Caller { socket: net.Conn, unread: List<u8> = [] }
+
+fn Caller.new(port: net.Port) -> Caller {
+  var caller = Caller { socket: net.connect("127.0.0.1", port) }
+  if not caller.reply()[0].starts_with("300") { panic("no greeting") }
+  caller
+}
+
+fn Caller.reply(edit self) -> List<Text> {
+  var lines = List<Text>()
+  loop {
+    end = @unread.find('\n') else {
+      @unread.extend(@socket.next() else panic("the server hung up"))
+      continue
+    }
+
+    line = @unread[..end].trim_end().utf8_lossy()
+    @unread.remove_range(0, end + 1)
+    lines.push(line)
+    if line[3] == ' ' { return lines }
+  }
+}
+
+// Says each line in turn, and returns the last reply.
+fn Caller.say(edit self, lines: [Str]) -> List<Text> {
+  var reply = List<Text>()
+  for line in lines {
+    @socket.add("{line}\r\n".bytes)
+    reply = @reply()
+  }
+
+  reply
+}
+
+fn check_many_callers(port: net.Port) {
+  var callers = List<Caller>(), first_page = List<Text>()
+  for _ in 0..200 { callers.push(Caller(port)) }
+  for edit caller in callers {
+    first_page = caller.say(["en", "Zermatt", "St. Moritz", "2027-07-01"])
+  }
+
+  if not first_page[0].starts_with("210") { panic("no results") }
+
+  for caller in callers { caller.socket.add("later\nearlier\n".bytes) }
+  for edit caller in callers {
+    if caller.reply() == first_page { panic("later didn't turn the page") }
+    if caller.reply() != first_page { panic("earlier didn't come back") }
+  }
+}
+
+fn check_longest_lines(port: net.Port) {
+  var caller = Caller(port)
+  for answer in ["en", "Bern", "Chur", "2027-07-01", "1"] {
+    _ = caller.say([answer])
+    for line in [
+      "x".repeat(512),
+      "q ".repeat(256),
+      "ü".repeat(256),
+      "language" + " x,".repeat(168),
+    ] {
+      if not caller.say([line])[0].starts_with("500") { panic("a long line wasn't refused") }
+    }
+  }
+}
+
+// Eight trains a day go to Domodossola, on each of the timetable's 364 days.
+fn check_whole_year(port: net.Port) {
+  var caller = Caller(port)
+  _ = caller.say(["en", "Brig", "Domodossola", "2026-12-13"])
+  for direction in ["later", "earlier"] {
+    var seen = Set<Text>(), page = caller.say([""])
+    while page[0].starts_with("210") {
+      for row in page[1..page.size - 1] {
+        if not seen.add(row["210-1".size..]) { panic("a journey was listed twice") }
+      }
+
+      page = caller.say([direction])
+    }
+
+    if seen.size != 8 * 364 { panic("a journey was skipped") }
   }
 }
