@@ -49,12 +49,16 @@ pub spec fn is_possible(timetable: Timetable, journey: Journey) -> Bool {
 // `after` is set if the traveler comes to the origin by train, so that boarding there is a change
 // too.
 pub data Route { origin: StationId, destination: StationId, after: Arrival? = none }
+  where if after is some(off) { off.hall.station == origin } else { true }
 
-// A traveler who is at the route's origin from `start` on can make this journey.
-pub spec fn can_take(timetable: Timetable, route: Route, start: Int, journey: Journey) -> Bool {
+// A traveler who is at the route's origin from `start` on can make this journey, wherever it ends.
+pub spec fn sets_out(timetable: Timetable, route: Route, start: Int, journey: Journey) -> Bool {
   is_possible(timetable, journey)
     and journey.origin() == route.origin
-    and journey.destination() == route.destination
     and journey.departure() >= start
     and (if route.after is some(off) { allows_change(timetable, off, journey.legs[0]) })
+}
+
+pub spec fn can_take(timetable: Timetable, route: Route, start: Int, journey: Journey) -> Bool {
+  sets_out(timetable, route, start, journey) and journey.destination() == route.destination
 }

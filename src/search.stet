@@ -3,11 +3,13 @@
 // The search is breadth-first: it tries all journeys of one train, then of two, and so on. It keeps
 // a journey only if that reaches a hall sooner than any before it. Comparing whole stations would
 // be wrong, since a later arrival in the right hall can catch a train that an earlier one misses.
-import ./journey { Arrival, Journey, Leg, Route }
-import ./timetable { Hall, StationId, Timetable }
+import ./calendar { Run }
+import ./journey { Arrival, Journey, Leg, Route, allows_change, can_take, is_scheduled, sets_out }
+import ./timetable { Hall, StationId, Stop, Timetable }
 
 // Where a traveler is, the earliest that they may leave, and the train that brought them, if any.
 data Position { station: StationId, start: Int, after: Arrival? }
+  where if after is some(off) { off.hall.station == station } else { true }
 
 fn position_after(leg: Leg) -> Position {
   Position { station: leg.to.station(), start: leg.arrival(), after: leg.alighting() }
@@ -19,53 +21,187 @@ fn Position.ready_at(self, timetable: Timetable, hall: Hall) -> Int {
   max(@start, off.time + timetable.stations[@station].transfer_time(off.hall, hall))
 }
 
+spec fn can_board(timetable: Timetable, position: Position, leg: Leg) -> Bool {
+  is_scheduled(timetable, leg)
+    and leg.from.station() == position.station
+    and leg.departure() >= position.start
+    and (if position.after is some(off) { allows_change(timetable, off, leg) })
+}
+
+spec fn has_as_good(legs: [Leg], other: Leg) -> Bool {
+  any leg in legs { leg.to == other.to and leg.arrival() <= other.arrival() }
+}
+
 // Returns the rides on each line's next train, to each of its later stops.
 fn onward_legs(timetable: Timetable, position: Position) -> List<Leg> {
+  claim every leg in result { can_board(timetable, position, leg) }
+  claim every other: Leg {
+    if can_board(timetable, position, other) { has_as_good(result, other) }
+  }
+
   var legs = List<Leg>()
   for index, line in timetable.lines {
-    for from in line.stops {
+    invariant every leg in legs { can_board(timetable, position, leg) }
+    invariant every other: Leg {
+      if can_board(timetable, position, other) and other.line < index { has_as_good(legs, other) }
+    }
+
+    for at, from in line.stops {
+      invariant every leg in legs { can_board(timetable, position, leg) }
+      invariant every other: Leg {
+        is_done = other.line < index or (other.line == index and line.stops[..at].has(other.from))
+        if is_done and can_board(timetable, position, other) { has_as_good(legs, other) }
+      }
+
       if from.station() != position.station { continue }
       run = line.next_run(position.ready_at(timetable, from.platform.hall) - from.departs)
         else continue
-      for to in line.stops {
-        if from.departs < to.arrives { legs.push(Leg { line: index, run, from, to }) }
-      }
+      legs.append(rides_from(index, line.stops, run, from))
     }
   }
 
   legs
 }
 
+fn rides_from(line: Size, stops: [Stop], run: Run, from: Stop) -> List<Leg> {
+  claim every leg in result {
+    leg == Leg { line, run, from, to: leg.to }
+      and stops.has(leg.to)
+      and from.departs < leg.to.arrives
+  }
+
+  claim every to in stops {
+    if from.departs < to.arrives { result.has(Leg { line, run, from, to }) }
+  }
+
+  stops.filter(to => from.departs < to.arrives).map(to => Leg { line, run, from, to })
+}
+
 type Reached { journeys: List<Journey> = [], earliest: Map<Hall, Int> = Map() }
+  claim every hall, time in @earliest {
+    any journey in @journeys { journey.last_leg().alighting() == Arrival { hall, time } }
+  }
+
+// Some journey reaches the hall where `leg` ends, no later than it does.
+fn Reached.covers(self, leg: Leg) -> Bool {
+  @earliest.get(leg.to.platform.hall) is some(time) and time <= leg.arrival()
+}
 
 // Continues the legs in `so_far` by each of `onward`, and keeps the journeys that are an
 // improvement.
 fn Reached.extend(edit self, so_far: [Leg], onward: [Leg]) {
-  for leg in onward {
-    hall = leg.to.platform.hall
-    if @earliest.get(hall) is some(arrival) and arrival <= leg.arrival() { continue }
-    @earliest[hall] = leg.arrival()
+  claim every leg: Leg {
+    if onward.has(leg) or (old self).covers(leg) { @covers(leg) }
+  }
+
+  claim @journeys.size >= old @journeys.size
+  claim every i in 0..old @journeys.size { @journeys[i] == (old @journeys)[i] }
+  claim every i in old @journeys.size..@journeys.size {
+    any leg in onward { @journeys[i].legs == so_far + [leg] }
+  }
+
+  for at, leg in onward {
+    invariant every other: Leg {
+      if onward[..at].has(other) or (old self).covers(other) { @covers(other) }
+    }
+
+    invariant @journeys.size >= old @journeys.size
+    invariant every i in 0..old @journeys.size { @journeys[i] == (old @journeys)[i] }
+    invariant every i in old @journeys.size..@journeys.size {
+      any added in onward { @journeys[i].legs == so_far + [added] }
+    }
+
+    if @covers(leg) { continue }
     @journeys.push(Journey { legs: so_far + [leg] })
+    @earliest[leg.to.platform.hall] = leg.arrival()
+  }
+}
+
+fn position_at_origin(route: Route, start: Int) -> Position {
+  Position { station: route.origin, start, after: route.after }
+}
+
+spec fn has_explored(timetable: Timetable, reached: Reached, position: Position) -> Bool {
+  every leg: Leg {
+    if can_board(timetable, position, leg) { reached.covers(leg) }
+  }
+}
+
+// No further train improves on what has been reached.
+spec fn is_settled(timetable: Timetable, route: Route, start: Int, reached: Reached) -> Bool {
+  has_explored(timetable, reached, position_at_origin(route, start))
+    and every journey in reached.journeys {
+      has_explored(timetable, reached, position_after(journey.last_leg()))
+    }
+}
+
+fn explore(timetable: Timetable, route: Route, start: Int) -> Reached {
+  claim every journey in result.journeys { sets_out(timetable, route, start, journey) }
+  claim is_settled(timetable, route, start, result)
+
+  var reached = Reached {}, next: Size = 0
+  reached.extend([], onward_legs(timetable, position_at_origin(route, start)))
+  while next < reached.journeys.size {
+    invariant next <= reached.journeys.size
+    invariant every journey in reached.journeys { sets_out(timetable, route, start, journey) }
+    invariant has_explored(timetable, reached, position_at_origin(route, start))
+    invariant every i in 0..next {
+      has_explored(timetable, reached, position_after(reached.journeys[i].last_leg()))
+    }
+
+    journey = reached.journeys[next]
+    reached.extend(journey.legs, onward_legs(timetable, position_after(journey.last_leg())))
+    next += 1
+  }
+
+  reached
+}
+
+// A settled search keeps up with any journey, leg by leg.
+proof fn keeps_up(
+  timetable: Timetable,
+  route: Route,
+  start: Int,
+  reached: Reached,
+  other: Journey,
+  index: Int,
+) {
+  require is_settled(timetable, route, start, reached)
+  require sets_out(timetable, route, start, other), 0 <= index < other.legs.size
+  claim reached.covers(other.legs[index])
+
+  if index > 0 {
+    keeps_up(timetable, route, start, reached, other, index - 1)
+    prove any journey in reached.journeys {
+      can_board(timetable, position_after(journey.last_leg()), other.legs[index])
+    }
+  } else {
+    prove can_board(timetable, position_at_origin(route, start), other.legs[0])
   }
 }
 
 // Of the journeys that leave at `start` or later and arrive first, returns one with the fewest
 // changes.
 pub fn earliest_arrival(timetable: Timetable, route: Route, start: Int) -> Journey? {
-  var reached = Reached {}, next = 0
-  reached.extend([], onward_legs(timetable, Position {
-    station: route.origin,
-    start,
-    after: route.after,
-  }))
+  // Its trains run, and every change allows the station's transfer time.
+  claim if result is some(found) { can_take(timetable, route, start, found) }
 
-  while next < reached.journeys.size {
-    journey = reached.journeys[next]
-    reached.extend(journey.legs, onward_legs(timetable, position_after(journey.last_leg())))
-    next += 1
+  // If the traveler can get there at all, a journey is found, and none arrives sooner.
+  claim every other: Journey {
+    if can_take(timetable, route, start, other) {
+      result is some(found) and found.arrival() <= other.arrival()
+    }
   }
 
-  reached.journeys
-    .filter(journey => journey.destination() == route.destination)
-    .min_by(journey => journey.arrival())
+  reached = explore(timetable, route, start)
+  arriving = reached.journeys.filter(journey => journey.destination() == route.destination)
+  prove every other: Journey {
+    if can_take(timetable, route, start, other) {
+      any found in arriving { found.arrival() <= other.arrival() }
+    }
+  } by {
+    keeps_up(timetable, route, start, reached, other, other.legs.size - 1)
+  }
+
+  arriving.min_by(journey => journey.arrival())
 }
