@@ -1,9 +1,10 @@
 // The course of an inquiry. Nothing here knows which language the caller reads.
 import ./command { Miss, Request }
 import ./journey { Journey, Route }
+import ./listing { Query }
 import ./names
 import ./replan
-import ./results { Anchor, Query, Results }
+import ./results { Anchor, Results }
 import ./swiss_time { ClockTime, Instant }
 import ./timetable { StationId, Timetable }
 import ./travel_time

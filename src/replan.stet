@@ -1,6 +1,6 @@
 // Plans the rest of a journey after one of its trains was missed.
 import ./journey { Arrival, Journey, Route }
-import ./results { Query }
+import ./listing { Query }
 import ./swiss_time { ClockTime }
 
 // Returns the query for going on from where `journey.legs[missed]` was to be boarded. `clock` is

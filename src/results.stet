@@ -1,28 +1,59 @@
-// Pages of results.
-//
-// A route has one fixed list of journeys: those that no other beats by leaving later or arriving
-// earlier. They have the same order by departure as by arrival. A page is a stretch of that list,
-// found from the edge of the page beside it, so the whole list is never worked out.
-import ./journey { Journey, Route }
+// Pages of results. A page is a stretch of a query's list, found from the edge of the page beside
+// it, so the whole list is never worked out.
+import ./journey { Journey, Route, can_take, takes_time }
+import ./listing {
+  Query, are_neighbors, begins_at, ends_at, has_one_order, is_listed, is_stretch, is_unbeaten,
+}
 import ./search { earliest_arrival }
 import ./timetable { Timetable }
 
 const page_size = 4
 
-// The list has no journey that leaves before `not_before`, however far back the traveler pages.
-pub data Query { route: Route, not_before: Int }
-
 pub type Anchor = leave_from(Int) | arrive_by(Int)
 
 pub type Results { pub readonly query: Query, pub readonly page: List<Journey> } where page.size > 0
 
+fn Results.last(self) -> read Journey { @page[@page.size - 1] }
+
+// The page has only possible journeys, in order, and leaves none of the list out between them.
+pub spec fn Results.is_sound(self, timetable: Timetable) -> Bool {
+  is_stretch(timetable, @query, @page)
+}
+
 // Of the journeys between `start` and `deadline`, returns the one that leaves last.
 fn last_between(timetable: Timetable, route: Route, start: Int, deadline: Int) -> Journey? {
+  claim if result is some(last) {
+    is_unbeaten(timetable, route, last) and last.departure() >= start and last.arrival() <= deadline
+  }
+
+  claim every other: Journey {
+    if can_take(timetable, route, start, other) and other.arrival() <= deadline {
+      result is some(last) and other.departure() <= last.departure()
+    }
+  }
+
+  prove every other: Journey {
+    if can_take(timetable, route, start, other) { other.departure() < other.arrival() }
+  } by {
+    takes_time(timetable, other, other.legs.size - 1)
+  }
+
   first = try earliest_arrival(timetable, route, start)
   if first.arrival() > deadline { return none }
 
   var in_time = first.departure(), too_late = deadline
   while in_time + 1 < too_late {
+    invariant in_time >= start
+    invariant any one: Journey {
+      can_take(timetable, route, in_time, one) and one.arrival() <= deadline
+    }
+
+    invariant every other: Journey {
+      if can_take(timetable, route, start, other) and other.arrival() <= deadline {
+        other.departure() < too_late
+      }
+    }
+
     middle = in_time + (too_late - in_time) / 2
     if earliest_arrival(timetable, route, middle) is some(found) and found.arrival() <= deadline {
       in_time = found.departure()
@@ -38,13 +69,43 @@ fn last_between(timetable: Timetable, route: Route, start: Int, deadline: Int) -
 
 // Of the journeys from `start` on that arrive first, returns the one that leaves last.
 fn first_from(timetable: Timetable, route: Route, start: Int) -> Journey? {
+  claim if result is some(first) {
+    is_unbeaten(timetable, route, first) and first.departure() >= start
+  }
+
+  claim every other: Journey {
+    if can_take(timetable, route, start, other) {
+      result is some(first) and first.arrival() <= other.arrival()
+    }
+  }
+
   last_between(timetable, route, start, (try earliest_arrival(timetable, route, start)).arrival())
 }
 
-fn page_from(timetable: Timetable, route: Route, start: Int) -> List<Journey> {
-  var page = List<Journey>(), cursor = start
+fn page_from(timetable: Timetable, query: Query, start: Int) -> List<Journey> {
+  claim is_stretch(timetable, query, result)
+  claim begins_at(timetable, query, result, start)
+  claim every other: Journey {
+    if can_take(timetable, query.route, max(start, query.not_before), other) { result.size > 0 }
+  }
+
+  var page = List<Journey>(), cursor = max(start, query.not_before)
   while page.size < page_size {
-    next = first_from(timetable, route, cursor) else break
+    invariant is_stretch(timetable, query, page)
+    invariant if page.size == 0 {
+      cursor == max(start, query.not_before)
+    } else {
+      cursor == page[page.size - 1].departure() + 1 and begins_at(timetable, query, page, start)
+    }
+
+    next = first_from(timetable, query.route, cursor) else break
+    proof has_one_order(timetable, query.route, next)
+    prove every other: Journey {
+      if is_listed(timetable, query, other) and other.departure() >= cursor {
+        next.departure() <= other.departure()
+      }
+    }
+
     cursor = next.departure() + 1
     page.push(next)
   }
@@ -53,9 +114,35 @@ fn page_from(timetable: Timetable, route: Route, start: Int) -> List<Journey> {
 }
 
 fn page_until(timetable: Timetable, query: Query, deadline: Int) -> List<Journey> {
+  claim is_stretch(timetable, query, result)
+  claim ends_at(timetable, query, result, deadline)
+  claim every other: Journey {
+    if can_take(timetable, query.route, query.not_before, other) and other.arrival() <= deadline {
+      result.size > 0
+    }
+  }
+
   var page = List<Journey>(), cursor = deadline
   while page.size < page_size {
+    invariant is_stretch(timetable, query, page)
+    invariant if page.size == 0 {
+      cursor == deadline
+    } else {
+      cursor == page[0].arrival() - 1 and ends_at(timetable, query, page, deadline)
+    }
+
     previous = last_between(timetable, query.route, query.not_before, cursor) else break
+    proof has_one_order(timetable, query.route, previous)
+    prove every other: Journey {
+      if is_listed(timetable, query, other) and other.arrival() <= cursor {
+        other.departure() <= previous.departure()
+      }
+    }
+
+    prove if page.size > 0 { are_neighbors(timetable, query, previous, page[0]) } by {
+      has_one_order(timetable, query.route, page[0])
+    }
+
     cursor = previous.arrival() - 1
     page.insert(0, previous)
   }
@@ -65,8 +152,20 @@ fn page_until(timetable: Timetable, query: Query, deadline: Int) -> List<Journey
 
 // Returns none if the list has nothing on that side of the anchor.
 pub fn Results.find(timetable: Timetable, query: Query, anchor: Anchor) -> Results? {
+  claim if result is some(found) { found.query == query and found.is_sound(timetable) }
+  claim match (anchor, result) {
+    (:leave_from(start), some(found)) => begins_at(timetable, query, found.page, start)
+    (:leave_from(start), none) => every other: Journey {
+      not can_take(timetable, query.route, max(start, query.not_before), other)
+    }
+    (:arrive_by(deadline), some(found)) => ends_at(timetable, query, found.page, deadline)
+    (:arrive_by(deadline), none) => every other: Journey {
+      not can_take(timetable, query.route, query.not_before, other) or other.arrival() > deadline
+    }
+  }
+
   page = match anchor {
-    :leave_from(start) => page_from(timetable, query.route, max(start, query.not_before))
+    :leave_from(start) => page_from(timetable, query, start)
     :arrive_by(deadline) => page_until(timetable, query, deadline)
   }
 
@@ -74,9 +173,34 @@ pub fn Results.find(timetable: Timetable, query: Query, anchor: Anchor) -> Resul
 }
 
 pub fn Results.later(self, timetable: Timetable) -> Results? {
-  Results.find(timetable, @query, :leave_from(@page[@page.size - 1].departure() + 1))
+  // The next page carries on just where this one ends, so no journey is skipped or repeated.
+  claim if result is some(next) {
+    next.query == @query
+      and next.is_sound(timetable)
+      and are_neighbors(timetable, @query, @last(), next.page[0])
+  }
+
+  claim every other: Journey {
+    if is_listed(timetable, @query, other) and other.departure() > @last().departure() {
+      result is not none
+    }
+  }
+
+  Results.find(timetable, @query, :leave_from(@last().departure() + 1))
 }
 
 pub fn Results.earlier(self, timetable: Timetable) -> Results? {
+  // The page before ends just where this one begins.
+  claim if result is some(previous) { previous.query == @query and previous.is_sound(timetable) }
+  claim if @is_sound(timetable) and result is some(previous) {
+    are_neighbors(timetable, @query, previous.last(), @page[0])
+  }
+
+  claim every other: Journey {
+    if is_listed(timetable, @query, other) and other.arrival() < @page[0].arrival() {
+      result is not none
+    }
+  }
+
   Results.find(timetable, @query, :arrive_by(@page[0].arrival() - 1))
 }
