@@ -32,8 +32,19 @@ pub type Problem =
 
 pub fn Stage.first() -> Stage { :station(StationQuestion {}) }
 
+pub spec fn Stage.is_sound(self, timetable: Timetable) -> Bool {
+  match self {
+    :station(_) | :time(_) => true
+    :results(results, :list) => results.is_sound(timetable)
+    :results(results, :details(journey) | :which_missed(journey, _)) =>
+      results.is_sound(timetable) and results.page.has(journey)
+  }
+}
+
 // Fails with a Problem if the request can't be met, and the caller then stays where they are.
 pub fn Stage.after(self, timetable: Timetable, request: Request, now: Instant) -> Stage {
+  claim if succeeds and @is_sound(timetable) { result.is_sound(timetable) }
+
   match (self, request) {
     (_, :restart) => Stage.first()
     (_, :back) => @previous()

@@ -9,6 +9,14 @@ import ./swiss_time { ClockTime }
 pub fn query_after_miss(route: Route, journey: Journey, missed: Size, clock: ClockTime?) -> Query {
   require missed < journey.legs.size
 
+  // The new plan starts where the traveler is stranded, with a change, after the missed train has
+  // gone.
+  claim result.route.origin == journey.legs[missed].from.station()
+  claim result.route.destination == route.destination
+  claim result.route.after is some(off)
+    and (missed == 0 or off.hall == journey.legs[missed - 1].to.platform.hall)
+  claim result.not_before > journey.legs[missed].departure()
+
   leg = journey.legs[missed]
 
   // A journey that was itself replanned begins with a change, from the train that was late.

@@ -204,3 +204,22 @@ pub fn Results.earlier(self, timetable: Timetable) -> Results? {
 
   Results.find(timetable, @query, :arrive_by(@page[0].arrival() - 1))
 }
+
+// What a sound page means for the traveler: nobody has to change stations, or change trains in less
+// than the station requires.
+pub proof fn no_change_is_too_short(
+  timetable: Timetable,
+  results: Results,
+  journey: Journey,
+  index: Int,
+) {
+  require results.is_sound(timetable), results.page.has(journey), 1 <= index < journey.legs.size
+  claim {
+    (off, onto) = (journey.legs[index - 1], journey.legs[index])
+    station = timetable.stations[off.to.platform.hall.station]
+    wait = (onto.run.start + onto.from.departs) - (off.run.start + off.to.arrives)
+    onto.from.platform.hall.station == off.to.platform.hall.station
+      and wait >= station.change
+      and (onto.from.platform.hall == off.to.platform.hall or wait >= station.change + station.walk)
+  }
+}

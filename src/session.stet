@@ -12,6 +12,9 @@ pub type Session { language: Language? = none, stage: Stage = Stage.first() }
 pub fn Session.new() -> Session { Session {} }
 
 pub fn Session.respond(edit self, timetable: Timetable, command: Command, now: Instant) -> Reply {
+  // Whatever the caller says, the journeys that they're shown come from a sound page.
+  claim if (old @stage).is_sound(timetable) { @stage.is_sound(timetable) }
+
   // Changing the language keeps the results, and the caller's place in them.
   claim if command is :language(_) { @stage == old @stage }
   claim if command is :language(some(chosen)) { @language == chosen }
