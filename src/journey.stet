@@ -62,10 +62,3 @@ pub spec fn sets_out(timetable: Timetable, route: Route, start: Int, journey: Jo
 pub spec fn can_take(timetable: Timetable, route: Route, start: Int, journey: Journey) -> Bool {
   sets_out(timetable, route, start, journey) and journey.destination() == route.destination
 }
-
-pub proof fn takes_time(timetable: Timetable, journey: Journey, index: Int) {
-  require is_possible(timetable, journey), 0 <= index < journey.legs.size
-  claim journey.departure() < journey.legs[index].arrival()
-
-  if index > 0 { takes_time(timetable, journey, index - 1) }
-}

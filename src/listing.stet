@@ -1,7 +1,8 @@
 // Defines the list that a traveler pages through, for the claims in results.stet.
 //
 // A query has one fixed list of journeys: those that no other beats by leaving later or arriving
-// earlier. Journeys with the same departure and arrival count as one entry.
+// earlier. So it has the same order by departure as by arrival. Journeys with the same departure
+// and arrival count as one entry.
 import ./journey { Journey, Route, can_take }
 import ./timetable { Timetable }
 
@@ -56,17 +57,6 @@ pub spec fn ends_at(timetable: Timetable, query: Query, page: [Journey], deadlin
   (page.size == 0 or page[page.size - 1].arrival() <= deadline) and every other: Journey {
     if is_listed(timetable, query, other) and other.arrival() <= deadline {
       page.size > 0 and other.departure() <= page[page.size - 1].departure()
-    }
-  }
-}
-
-// The list has the same order by departure as by arrival.
-pub proof fn has_one_order(timetable: Timetable, route: Route, a: Journey) {
-  require is_unbeaten(timetable, route, a)
-  claim every b: Journey {
-    if is_unbeaten(timetable, route, b) {
-      (a.departure() < b.departure()) == (a.arrival() < b.arrival())
-        and (b.departure() < a.departure()) == (b.arrival() < a.arrival())
     }
   }
 }

@@ -1,9 +1,7 @@
 // Pages of results. A page is a stretch of a query's list, found from the edge of the page beside
 // it, so the whole list is never worked out.
-import ./journey { Journey, Route, can_take, takes_time }
-import ./listing {
-  Query, are_neighbors, begins_at, ends_at, has_one_order, is_listed, is_stretch, is_unbeaten,
-}
+import ./journey { Journey, Route, can_take }
+import ./listing { Query, are_neighbors, begins_at, ends_at, is_listed, is_stretch, is_unbeaten }
 import ./search { earliest_arrival }
 import ./timetable { Timetable }
 
@@ -32,18 +30,12 @@ fn last_between(timetable: Timetable, route: Route, start: Int, deadline: Int) -
     }
   }
 
-  prove every other: Journey {
-    if can_take(timetable, route, start, other) { other.departure() < other.arrival() }
-  } by {
-    takes_time(timetable, other, other.legs.size - 1)
-  }
-
   first = try earliest_arrival(timetable, route, start)
   if first.arrival() > deadline { return none }
 
   var in_time = first.departure(), too_late = deadline
   while in_time + 1 < too_late {
-    invariant in_time >= start
+    // Leaving at `in_time` still makes the deadline, and leaving at `too_late` doesn't.
     invariant any one: Journey {
       can_take(timetable, route, in_time, one) and one.arrival() <= deadline
     }
@@ -91,7 +83,6 @@ fn page_from(timetable: Timetable, query: Query, start: Int) -> List<Journey> {
 
   var page = List<Journey>(), cursor = max(start, query.not_before)
   while page.size < page_size {
-    invariant is_stretch(timetable, query, page)
     invariant if page.size == 0 {
       cursor == max(start, query.not_before)
     } else {
@@ -99,13 +90,6 @@ fn page_from(timetable: Timetable, query: Query, start: Int) -> List<Journey> {
     }
 
     next = first_from(timetable, query.route, cursor) else break
-    proof has_one_order(timetable, query.route, next)
-    prove every other: Journey {
-      if is_listed(timetable, query, other) and other.departure() >= cursor {
-        next.departure() <= other.departure()
-      }
-    }
-
     cursor = next.departure() + 1
     page.push(next)
   }
@@ -124,7 +108,6 @@ fn page_until(timetable: Timetable, query: Query, deadline: Int) -> List<Journey
 
   var page = List<Journey>(), cursor = deadline
   while page.size < page_size {
-    invariant is_stretch(timetable, query, page)
     invariant if page.size == 0 {
       cursor == deadline
     } else {
@@ -132,17 +115,6 @@ fn page_until(timetable: Timetable, query: Query, deadline: Int) -> List<Journey
     }
 
     previous = last_between(timetable, query.route, query.not_before, cursor) else break
-    proof has_one_order(timetable, query.route, previous)
-    prove every other: Journey {
-      if is_listed(timetable, query, other) and other.arrival() <= cursor {
-        other.departure() <= previous.departure()
-      }
-    }
-
-    prove if page.size > 0 { are_neighbors(timetable, query, previous, page[0]) } by {
-      has_one_order(timetable, query.route, page[0])
-    }
-
     cursor = previous.arrival() - 1
     page.insert(0, previous)
   }

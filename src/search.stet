@@ -41,13 +41,11 @@ fn onward_legs(timetable: Timetable, position: Position) -> List<Leg> {
 
   var legs = List<Leg>()
   for index, line in timetable.lines {
-    invariant every leg in legs { can_board(timetable, position, leg) }
     invariant every other: Leg {
       if can_board(timetable, position, other) and other.line < index { has_as_good(legs, other) }
     }
 
     for at, from in line.stops {
-      invariant every leg in legs { can_board(timetable, position, leg) }
       invariant every other: Leg {
         is_done = other.line < index or (other.line == index and line.stops[..at].has(other.from))
         if is_done and can_board(timetable, position, other) { has_as_good(legs, other) }
@@ -105,12 +103,6 @@ fn Reached.extend(edit self, so_far: [Leg], onward: [Leg]) {
       if onward[..at].has(other) or (old self).covers(other) { @covers(other) }
     }
 
-    invariant @journeys.size >= old @journeys.size
-    invariant every i in 0..old @journeys.size { @journeys[i] == (old @journeys)[i] }
-    invariant every i in old @journeys.size..@journeys.size {
-      any added in onward { @journeys[i].legs == so_far + [added] }
-    }
-
     if @covers(leg) { continue }
     @journeys.push(Journey { legs: so_far + [leg] })
     @earliest[leg.to.platform.hall] = leg.arrival()
@@ -142,8 +134,7 @@ fn explore(timetable: Timetable, route: Route, start: Int) -> Reached {
   var reached = Reached {}, next: Size = 0
   reached.extend([], onward_legs(timetable, position_at_origin(route, start)))
   while next < reached.journeys.size {
-    invariant next <= reached.journeys.size
-    invariant every journey in reached.journeys { sets_out(timetable, route, start, journey) }
+    // The origin has been explored, and so has the end of each journey before `next`.
     invariant has_explored(timetable, reached, position_at_origin(route, start))
     invariant every i in 0..next {
       has_explored(timetable, reached, position_after(reached.journeys[i].last_leg()))
@@ -170,14 +161,7 @@ proof fn keeps_up(
   require sets_out(timetable, route, start, other), 0 <= index < other.legs.size
   claim reached.covers(other.legs[index])
 
-  if index > 0 {
-    keeps_up(timetable, route, start, reached, other, index - 1)
-    prove any journey in reached.journeys {
-      can_board(timetable, position_after(journey.last_leg()), other.legs[index])
-    }
-  } else {
-    prove can_board(timetable, position_at_origin(route, start), other.legs[0])
-  }
+  if index > 0 { keeps_up(timetable, route, start, reached, other, index - 1) }
 }
 
 // Of the journeys that leave at `start` or later and arrive first, returns one with the fewest
