@@ -12,3 +12,14 @@
 4. Changing the language keeps my results and my place in them.
 5. The server never guesses between stations: if a name could mean several, it asks me.
 6. I'm never told that there's no connection when there is one, or sent on a journey that another beats.
+
+## Other rules
+- A page has four journeys, numbered from 1, or fewer at either end of the list. Of journeys with the same times, it shows one with the fewest changes.
+- A whole name wins over a longer one, so "Genf" is Genève and not its airport. A misspelled name is always put to the caller, even if only one station is close.
+- A time alone is today's, even if it has passed. A date alone means from 00:00, or from now if it's today, or by 23:59 for an arrival.
+- An empty line repeats the screen, except that it answers "when?" with now.
+- A date outside the timetable is refused, but its last day's night trains can be found on the morning after.
+- `missed` with no number means a direct journey's train, or the only change. With more changes, the server asks.
+- `missed` with no time assumes that the traveler arrived just as that train left. A time that they give is read as from an hour before they were due to about 23 hours after.
+- A new plan replaces the results. It has only trains that leave after the missed one, however far back the traveler pages.
+- When the clocks change, a train under way keeps its running times. A start or a requested time in the skipped hour moves an hour later, and in the repeated hour it means the first. Times in that hour are shown with CEST or CET.
