@@ -10,6 +10,11 @@ pub type Request = answer(Text) | restart | earlier | later | back | missed(Miss
 // Which of the open journey's trains was missed, and when the caller really arrives at its station.
 pub data Miss { train: Int? = none, clock: ClockTime? = none }
 
+// Keeps an arrival time that the caller gave earlier, unless this gives a new one.
+pub fn Miss.or_at(self, earlier: ClockTime?) -> Miss {
+  Miss { train: @train, clock: @clock else earlier }
+}
+
 // `language` holds none if the caller named no language that we speak.
 pub type Command = language(Language?) | help(asked_in: Language) | quit | request(Request)
 

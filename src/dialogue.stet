@@ -52,18 +52,17 @@ pub fn Stage.after(self, timetable: Timetable, request: Request, now: Instant) -
     (:time(route), :answer(text)) => :results(search(timetable, route, text, now), :list)
     (:results(results, :which_missed(journey, clock)), :answer(text)) => {
       miss = command.parse_miss(text.words().list()) else fail Problem.unknown_command
-      after_miss(timetable, results, journey, Miss {
-        train: miss.train,
-        clock: miss.clock else clock,
-      })
+      after_miss(timetable, results, journey, miss.or_at(clock))
     }
     (:results(results, view), :answer(text)) => :results(results, view.answered(results, text))
     (:results(results, _), :earlier) =>
       :results(results.earlier(timetable) else fail Problem.no_earlier, :list)
     (:results(results, _), :later) =>
       :results(results.later(timetable) else fail Problem.no_later, :list)
-    (:results(results, :details(journey) | :which_missed(journey, _)), :missed(miss)) =>
+    (:results(results, :details(journey)), :missed(miss)) =>
       after_miss(timetable, results, journey, miss)
+    (:results(results, :which_missed(journey, clock)), :missed(miss)) =>
+      after_miss(timetable, results, journey, miss.or_at(clock))
     (:results(_, :list), :missed(_)) => fail Problem.no_open_journey
     (_, :earlier | :later | :missed(_)) => fail Problem.no_results_yet
   }

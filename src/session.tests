@@ -174,6 +174,24 @@ test "with several changes, the server asks which train was missed, and remember
   expect caller.say("3").lines[2].starts_with("1  Fri 2027-01-08  13:58")
 }
 
+test "the last arrival time that was given counts, however the question is answered" {
+  var caller = Caller("en|Bern|St. Moritz|arrive 14:00|4")
+  steps = each(
+    "missed 3 12:55",
+    "missed|3 12:55",
+    "missed|12:55|3",
+    "missed 12:55||3",
+    "missed 12:55|missed 3",
+    "missed 12:55|missed|3",
+    "missed 12:10|3 12:55",
+    "missed 12:10|missed 3 12:55",
+    "missed 12:55|language de|?|7|language en|3",
+  )
+  lines = caller.say(steps).lines
+  expect lines[1] == "Replanned from your arrival: Chur, Fri 2027-01-08 12:55"
+  expect lines[2].starts_with("1  Fri 2027-01-08  13:58")
+}
+
 test "asking for a new time forgets the missed train" {
   var caller = Caller("en|Bern|Thun")
   first = caller.say("now")
