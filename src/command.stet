@@ -5,7 +5,7 @@ import ./language { Language, negotiate }
 import ./swiss_time { ClockTime }
 
 // What the caller can say to move the inquiry on. Any line that isn't a keyword is an answer.
-pub type Request = answer(Text) | restart | earlier | later | back | missed(Miss)
+pub type Request = answer(Text) | details(Int) | restart | earlier | later | back | missed(Miss)
 
 // Which of the open journey's trains was missed, and when the caller really arrives at its station.
 pub data Miss { train: Int? = none, clock: ClockTime? = none }
@@ -32,7 +32,7 @@ pub fn parse(line: Str) -> Command {
     ["fruher" | "frueher" | "prima" | "earlier" | "-"] | ["plus", "tot"] => :request(:earlier)
     ["spater" | "spaeter" | "dopo" | "later" | "+"] | ["plus", "tard"] => :request(:later)
     ["zuruck" | "zurueck" | "retour" | "indietro" | "back"] => :request(:back)
-    ["details" | "dettagli", number] => :request(:answer(number))
+    ["details" | "dettagli", word] if word.to_int() is some(number) => :request(:details(number))
     ["verpasst" | "manque" | "perso" | "missed", ..] if parse_miss(words[1..]) is some(miss) =>
       :request(:missed(miss))
     else => :request(:answer(words.join(" ")))

@@ -55,6 +55,7 @@ pub fn Stage.after(self, timetable: Timetable, request: Request, now: Instant) -
       after_miss(timetable, results, journey, miss.or_at(clock))
     }
     (:results(results, view), :answer(text)) => :results(results, view.answered(results, text))
+    (:results(results, _), :details(number)) => :results(results, details_of(results, number))
     (:results(results, _), :earlier) =>
       :results(results.earlier(timetable) else fail Problem.no_earlier, :list)
     (:results(results, _), :later) =>
@@ -64,7 +65,7 @@ pub fn Stage.after(self, timetable: Timetable, request: Request, now: Instant) -
     (:results(results, :which_missed(journey, clock)), :missed(miss)) =>
       after_miss(timetable, results, journey, miss.or_at(clock))
     (:results(_, :list), :missed(_)) => fail Problem.no_open_journey
-    (_, :earlier | :later | :missed(_)) => fail Problem.no_results_yet
+    (_, :details(_) | :earlier | :later | :missed(_)) => fail Problem.no_results_yet
   }
 }
 
@@ -84,7 +85,10 @@ fn Stage.previous(self) -> Stage {
 
 fn View.answered(self, results: Results, text: Str) -> View {
   if text.is_empty() { return self }
-  number = text.to_int() else fail Problem.unknown_command
+  details_of(results, text.to_int() else fail Problem.unknown_command)
+}
+
+fn details_of(results: Results, number: Int) -> View {
   :details(results.page[index_of(number, results.page.size)])
 }
 

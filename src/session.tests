@@ -37,6 +37,7 @@ test "a bad answer leaves the question open" {
     ("en", "1", 500),
     ("en|Basel", "0", 500),
     ("en|Basel", "3", 500),
+    ("en|Basel", "details 2", 503),
     ("en|Genf", "Ginevra", 500),
     ("en|Genf|Bern", "soon", 500),
     ("en|Genf|Bern", "language rm", 500),
@@ -52,6 +53,7 @@ test "a bad answer leaves the question open" {
     ("en|Genf|Bern|now|1|missed", "earlier", 450),
     ("en|Bern|Thun|2027-12-11 23:30|1", "missed", 450),
     ("en|Genf|Bern|now", "5", 500),
+    ("en|Genf|Bern|now", "details 5", 500),
     ("en|Genf|Bern|now", "Thun", 500),
     ("en|Bern|Thun|2026-12-13", "earlier", 450),
     ("en|Bern|Thun|2027-12-11 23:30", "later", 450),
@@ -190,6 +192,13 @@ test "the last arrival time that was given counts, however the question is answe
   lines = caller.say(steps).lines
   expect lines[1] == "Replanned from your arrival: Chur, Fri 2027-01-08 12:55"
   expect lines[2].starts_with("1  Fri 2027-01-08  13:58")
+}
+
+test "details opens a journey, even while the server asks which train was missed" {
+  var caller = Caller("en|Bern|St. Moritz|arrive 14:00")
+  second = caller.say("2")
+  expect caller.say("4|missed").status == :which_train
+  expect caller.say("details 2") == second
 }
 
 test "asking for a new time forgets the missed train" {

@@ -1,0 +1,32 @@
+test "each keyword in README.md means the same in all four languages" {
+  meanings: List<(Text, Command)> = [
+    ("details 2|détails 2|dettagli 2", :request(:details(2))),
+    ("earlier|früher|frueher|plus tôt|prima|-", :request(:earlier)),
+    ("later|später|spaeter|plus tard|dopo|+", :request(:later)),
+    ("missed|verpasst|manqué|perso", :request(:missed(Miss {}))),
+    ("back|zurück|zurueck|retour|indietro", :request(:back)),
+    ("new|neu|nouveau|nuovo", :request(:restart)),
+    ("language fr|sprache fr|langue fr|lingua fr", :language(:fr)),
+    ("quit|ende|fin|fine", :quit),
+    ("help|?", :help(:en)),
+    ("hilfe", :help(:de)),
+    ("aide", :help(:fr)),
+    ("aiuto", :help(:it)),
+  ]
+  for (lines, meaning) in meanings {
+    for line in lines.split('|') {
+      expect parse(line) == meaning and parse(" {unicode.upper(line)} ") == meaning
+    }
+  }
+}
+
+test "a miss may name the train, the time or both" {
+  expect parse("missed 2") == :request(:missed(Miss { train: 2 }))
+  expect parse("missed 9h15") == :request(:missed(Miss { clock: 555 }))
+  expect parse("missed 2 09:15") == :request(:missed(Miss { train: 2, clock: 555 }))
+}
+
+test "a command with a part that can't be read isn't carried out without that part" {
+  line = each("missed 2 9.15", "missed x 09:15", "missed 09:15 2", "missed 2 09:15 pm", "details x")
+  expect parse(line) == :request(:answer(line))
+}
