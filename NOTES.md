@@ -18,7 +18,7 @@
 - A whole name wins over a longer one, so "Genf" is Genève and not its airport. A misspelled name is always put to the caller, even if only one station is close.
 - A time alone is today's, even if it has passed. A date alone means from 00:00, or from now if it's today, or by 23:59 for an arrival.
 - An empty line repeats the screen, except that it answers "when?" with now.
-- A date outside the timetable is refused, but its last day's night trains can be found on the morning after.
+- A date outside the timetable is refused, but its last day's night trains can be found on the morning after, by departure or by arrival.
 - `missed` with no number means a direct journey's train, or the only change. With more changes, the server asks.
 - `missed` with no time assumes that the traveler arrived just as that train left. A time that they give is read as from an hour before they were due to about 23 hours after.
 - While the server asks which train was missed, it keeps the last arrival time that was given.

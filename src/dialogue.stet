@@ -4,7 +4,7 @@ import ./journey { Journey, Route }
 import ./listing { Query }
 import ./names
 import ./replan
-import ./results { Anchor, Results }
+import ./results { Results }
 import ./swiss_time { ClockTime, Instant }
 import ./timetable { StationId, Timetable }
 import ./travel_time
@@ -119,17 +119,20 @@ fn index_of(number: Int, count: Size) -> Size {
 
 fn search(timetable: Timetable, route: Route, text: Str, now: Instant) -> Results {
   anchor = travel_time.parse(text, now) else fail Problem.unknown_time
-  if not can_answer(timetable, anchor) { fail Problem.outside_timetable }
+  day = swiss_time.date_at(anchor.time())
+  if day < timetable.period.first { fail Problem.outside_timetable }
   query = Query { route, not_before: swiss_time.instant_at(timetable.period.first, 0) }
-  Results.find(timetable, query, anchor) else fail Problem.no_connection
-}
+  results = Results.find(timetable, query, anchor) else fail Problem.no_connection
 
-// A departure after the timetable's last day is searched for, since that day's night trains run on.
-fn can_answer(timetable: Timetable, anchor: Anchor) -> Bool {
-  match anchor {
-    :leave_from(start) => swiss_time.date_at(start) >= timetable.period.first
-    :arrive_by(deadline) => timetable.period.has(swiss_time.date_at(deadline))
+  // The last day's night trains run on after the timetable ends. Without one of those, a search by
+  // arrival would offer an earlier day's journeys as the last that arrive in time.
+  if anchor is :arrive_by(_)
+      and day > timetable.period.last
+      and swiss_time.date_at(results.last().arrival()) != day {
+    fail Problem.outside_timetable
   }
+
+  results
 }
 
 fn after_miss(timetable: Timetable, results: Results, journey: Journey, miss: Miss) -> Stage {

@@ -9,9 +9,15 @@ const page_size = 4
 
 pub type Anchor = leave_from(Int) | arrive_by(Int)
 
+pub fn Anchor.time(self) -> Int {
+  match self {
+    :leave_from(time) | :arrive_by(time) => time
+  }
+}
+
 pub type Results { pub readonly query: Query, pub readonly page: List<Journey> } where page.size > 0
 
-fn Results.last(self) -> read Journey { @page[@page.size - 1] }
+pub fn Results.last(self) -> read Journey { @page[@page.size - 1] }
 
 // The page has only possible journeys, in order, and leaves none of the list out between them.
 pub spec fn Results.is_sound(self, timetable: Timetable) -> Bool {

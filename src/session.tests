@@ -44,6 +44,9 @@ test "a bad answer leaves the question open" {
     ("en|Genf|Bern", "2026-12-12 23:59", 450),
     ("en|Genf|Bern", "2027-12-12", 450),
     ("en|Genf|Bern", "arrive 2027-12-13", 450),
+    ("en|Genf|Bern", "arrive 9999-12-31", 450),
+    ("en|Bern|Olten", "arrive 2027-12-12 00:24", 450),
+    ("en|Visp|Zermatt", "arrive 2027-12-12 12:00", 450),
     ("en|Genf|Bern", "0000-01-01", 450),
     ("en|Genf|Bern", "9999-12-31 23:59", 450),
     ("en|Genf|Bern", "later", 503),
@@ -67,6 +70,14 @@ test "the last day's night train can be found on the morning after the timetable
   var caller = Caller("en|Bern|Olten")
   expect caller.say("2027-12-12").lines[1]
     == "1  Sun 2027-12-12  01:42 → 02:14  32 min  platform 2  direct  IRN 1"
+
+  (deadline, last) = each(
+    ("00:25", "4  Sat 2027-12-11  22:31 → 00:25+1"),
+    ("02:13", "4  Sat 2027-12-11  22:31 → 00:25+1"),
+    ("02:14", "4  Sun 2027-12-12  01:42 → 02:14"),
+    ("", "4  Sun 2027-12-12  01:42 → 02:14"),
+  )
+  expect caller.say("back|arrive 2027-12-12 {deadline}").lines[4].starts_with(last)
 }
 
 test "new starts again in the same language" {
