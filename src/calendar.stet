@@ -17,6 +17,17 @@ pub data Calendar is Json {
 }
 
 pub fn Calendar.runs_on(self, date: Date) -> Bool {
+  // An exception wins over an extra day, and that wins over the season and the weekdays.
+  claim result
+    == if @except.has(date) {
+      false
+    } else if @also.has(date) {
+      true
+    } else {
+      (any weekday in @weekdays { weekday == date.weekday() })
+        and (if @season is some(season) { season.first <= date and date <= season.last })
+    }
+
   is_in_season = @season.map(season => season.has(date)) else true
   is_regular_day = is_in_season and @weekdays.any(weekday => weekday == date.weekday())
   (is_regular_day or @also.has(date)) and not @except.has(date)
@@ -29,7 +40,7 @@ pub data Train { number: Int, starts: ClockTime, calendar: Calendar }
 // about the days that it runs into.
 pub data Run { number: Int, day: Date, start: Instant }
 
-spec fn is_run_of(run: Run, train: Train, day: Date) -> Bool {
+pub spec fn is_run_of(run: Run, train: Train, day: Date) -> Bool {
   run.number == train.number
     and run.day == day
     and run.start == swiss_time.instant_at(day, train.starts)

@@ -1,4 +1,6 @@
 // The timetable as its author writes it, and how that is checked and expanded for searching.
+part plan/meaning
+
 import json { Json }
 import ./calendar { Calendar, Period, Train }
 import ./swiss_time { ClockTime }
@@ -50,17 +52,36 @@ pub type PlanError =
   | bad_stops(line: Text)
 
 pub fn Plan.build(self) -> Timetable {
+  // The timetable has the plan's stations and both directions of each line, and nothing else.
+  claim if succeeds {
+    result.period == @period
+      and result.stations.size == @stations.size
+      and result.lines.size == 2 * @lines.size
+  }
+
+  claim if succeeds {
+    every id in 0..@stations.size { is_station(@stations[id], result.stations[id]) }
+  }
+
+  claim if succeeds {
+    every i in 0..@lines.size {
+      is_line(self, @lines[i], result.lines[2 * i], result.lines[2 * i + 1])
+    }
+  }
+
   var stations = List<Station>(), lines = List<Line>()
   for StationPlan { name, translations, aliases, change, walk, .. } in @stations {
     if stations.any(other => other.name == name) { fail PlanError.duplicate_station(name) }
     stations.push(Station { name, translations, aliases, change, walk })
   }
 
-  days = @period.first.through(@period.last)
-  for line in @lines {
+  for at, line in @lines {
+    invariant lines.size == 2 * at
+    invariant every i in 0..at { is_line(self, @lines[i], lines[2 * i], lines[2 * i + 1]) }
+
     (out, back) = @stops_of(line)
-    lines.push(Line(line.name, out, calendar.runs(@trains_of(line.out), days)))
-    lines.push(Line(line.name, back, calendar.runs(@trains_of(line.back), days)))
+    lines.push(@direction(line.name, out, line.out))
+    lines.push(@direction(line.name, back, line.back))
   }
 
   Timetable { period: @period, stations, lines }
@@ -68,13 +89,26 @@ pub fn Plan.build(self) -> Timetable {
 
 // Returns the stops on the way out, and their mirror image on the way back.
 fn Plan.stops_of(self, line: LinePlan) -> (List<Stop>, List<Stop>) {
+  claim if succeeds { are_stops(self, line.stops, result.0, result.1) }
+
   total = line.stops.sum(stop => stop.ride + stop.dwell)
   if Minutes.of(total) is none or not has_sound_times(line.stops) {
     fail PlanError.bad_stops(line.name)
   }
 
   var out = List<Stop>(), back = List<Stop>(), departs = 0
-  for stop in line.stops {
+  for at, stop in line.stops {
+    invariant out.size == at and back.size == at
+    invariant departs == line.stops[..at].sum(each => each.ride + each.dwell)
+    invariant at == 0 or (out[0].departs == 0 and out[at - 1].departs == departs)
+    invariant every i in 0..at {
+      is_stop(self, line.stops[i], line.stops[i].platforms.0, out[i])
+        and is_stop(self, line.stops[i], line.stops[i].platforms.1, back[i])
+        and back[i].arrives == total - out[i].departs
+    }
+
+    invariant every i in 1..at { out[i].arrives - out[i - 1].departs == line.stops[i].ride }
+
     arrives = departs + stop.ride
     departs = arrives + stop.dwell
     out.push(Stop { platform: @platform(stop.at, stop.platforms.0), arrives, departs })
@@ -95,6 +129,8 @@ fn has_sound_times(stops: [StopPlan]) -> Bool {
 }
 
 fn Plan.platform(self, name: Str, number: Int) -> Platform {
+  claim if succeeds { is_platform(self, name, number, result) }
+
   station =
     @stations.find_where(other => other.name == name) else fail PlanError.unknown_station(name)
   index = @stations[station].halls.find_where(numbers => numbers.has(number))
@@ -102,7 +138,29 @@ fn Plan.platform(self, name: Str, number: Int) -> Platform {
   Platform { hall: Hall { station, index }, number }
 }
 
+fn Plan.direction(self, name: Str, stops: List<Stop>, all_series: [Series]) -> Line {
+  claim if succeeds {
+    result.name == name and result.stops == stops and are_runs(self, all_series, result.runs)
+  }
+
+  Line(name, stops, calendar.runs(@trains_of(all_series), @period.first.through(@period.last)))
+}
+
 fn Plan.trains_of(self, all_series: [Series]) -> List<Train> {
+  claim if succeeds {
+    every train in result {
+      any series in all_series { is_train_of(self, series, train) }
+    }
+  }
+
+  claim if succeeds {
+    every series in all_series {
+      every train: Train {
+        if is_train_of(self, series, train) { result.has(train) }
+      }
+    }
+  }
+
   var trains = List<Train>()
   for series in all_series {
     days = @calendars.get(series.days) else fail PlanError.unknown_calendar(series.days)
@@ -116,6 +174,18 @@ fn Plan.trains_of(self, all_series: [Series]) -> List<Train> {
 
 // A series can't go on past midnight, where its trains would start on another day.
 fn Series.start_times(self) -> List<ClockTime> {
+  claim if succeeds {
+    every index, starts in result { starts_at(self, index, starts) }
+  }
+
+  claim if succeeds {
+    every index: Int {
+      every starts: ClockTime {
+        if starts_at(self, index, starts) { index < result.size }
+      }
+    }
+  }
+
   last_text = @last else @first
   first = swiss_time.parse_clock(@first) else fail PlanError.bad_time(@first)
   last = swiss_time.parse_clock(last_text) else fail PlanError.bad_time(last_text)

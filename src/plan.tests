@@ -26,6 +26,20 @@ test "a series gives numbered runs on its days" {
   expect runs == [(101, at("2027-01-08 22:50")), (103, at("2027-01-08 23:50"))]
 }
 
+test "both directions run from the period's first day to its last" {
+  series =
+    `[{"days": "fridays", "number": 102, "first": "00:00", "last": "23:59", "interval": 1439}]`
+  text = sample.replace("[5]", "[5, 7]").replace(`"out"`, `"back": ` + series + `, "out"`)
+  Timetable { lines, .. } = load(text)
+  expect lines[0].runs.map(run => run.day.day) == [8, 8, 10, 10]
+  expect lines[1].runs.map(run => (run.number, run.start)) == [
+    (102, at("2027-01-08 00:00")),
+    (104, at("2027-01-08 23:59")),
+    (102, at("2027-01-10 00:00")),
+    (104, at("2027-01-10 23:59")),
+  ]
+}
+
 test "the way back mirrors the way out, on its own platforms" {
   stops = load(sample).lines.map(
     line => line.stops
@@ -50,6 +64,7 @@ test "a mistake in the plan is refused" {
     :unknown_calendar("x")
   )
   expect load(sample.replace("23:50", each("24:50", "00:50"))) fails PlanError(:bad_time(_))
+  expect load(sample.replace("22:50", "22.50")) fails PlanError(:bad_time("22.50"))
   expect load(sample.replace(`"ride": 30`, each(`"ride": 0`, `"ride": 10080`))) fails PlanError(
     :bad_stops("R 1")
   )

@@ -43,6 +43,10 @@ pub fn Station.transfer_time(self, from: Hall, to: Hall) -> Int {
   claim result >= @change
   claim if from != to { result >= @change + @walk }
 
+  // Asking for more than the station does would hide connections.
+  claim result <= @change + @walk
+  claim if from == to { result <= @change }
+
   if from == to { @change } else { @change + @walk }
 }
 
