@@ -23,4 +23,4 @@
 - `missed` with no time assumes that the traveler arrived just as that train left. A time that they give is read as from an hour before they were due to about 23 hours after.
 - While the server asks which train was missed, it keeps the last arrival time that was given.
 - A new plan replaces the results. It has only trains that leave after the missed one, however far back the traveler pages.
-- When the clocks change, a train under way keeps its running times. A start or a requested time in the skipped hour moves an hour later, and in the repeated hour it means the first. Times in that hour are shown with CEST or CET.
+- When the clocks change, a train under way keeps its running times. A start or a requested time in the skipped hour moves an hour later, and in the repeated hour it means the first. The time in `missed` means the second, if the first is before the traveler was due. Times in that hour are shown with CEST or CET.

@@ -1,7 +1,43 @@
 // Plans the rest of a journey after one of its trains was missed.
+import time { Date }
 import ./journey { Arrival, Journey, Route }
 import ./listing { Query }
 import ./swiss_time { ClockTime }
+
+// The clocks show `clock` at `instant`, and a traveler who was due at `due` isn't an hour early.
+pub spec fn is_told(instant: Int, clock: ClockTime, due: Int) -> Bool {
+  instant > due - 60 and any day: Date { swiss_time.occurrences(day, clock).has(instant) }
+}
+
+// The query starts where the traveler is stranded, with a change, and has every train that leaves
+// after the missed one.
+pub spec fn goes_on_from(
+  query: Query,
+  route: Route,
+  journey: Journey,
+  missed: Size,
+  clock: ClockTime?,
+) -> Bool {
+  if missed >= journey.legs.size { return false }
+  off = query.route.after else return false
+  leg = journey.legs[missed]
+
+  // The change is from the train before, or the one that was late for an earlier plan. A traveler
+  // who came by no train is at the missed one's platform.
+  (hall, due) = if missed > 0 {
+    (journey.legs[missed - 1].to.platform.hall, journey.legs[missed - 1].arrival())
+  } else if route.after is some(late) {
+    (late.hall, late.time)
+  } else {
+    (leg.from.platform.hall, leg.departure())
+  }
+
+  query.route.origin == leg.from.station()
+    and query.route.destination == route.destination
+    and query.not_before == leg.departure() + 1
+    and off.hall == hall
+    and if clock is some(told) { is_told(off.time, told, due) } else { off.time == leg.departure() }
+}
 
 // Returns the query for going on from where `journey.legs[missed]` was to be boarded. `clock` is
 // when the traveler really arrives there. If they don't say, it's taken to be just as that train
@@ -16,6 +52,9 @@ pub fn query_after_miss(route: Route, journey: Journey, missed: Size, clock: Clo
   claim result.route.after is some(off)
     and (missed == 0 or off.hall == journey.legs[missed - 1].to.platform.hall)
   claim result.not_before > journey.legs[missed].departure()
+
+  // That change is counted from the time that they gave.
+  claim goes_on_from(result, route, journey, missed, clock)
 
   leg = journey.legs[missed]
 
@@ -32,8 +71,13 @@ pub fn query_after_miss(route: Route, journey: Journey, missed: Size, clock: Clo
 // Finds the day that a traveler means, who was due at `due` and gives only a clock time. They're
 // late, by up to a day, unless they could be less than an hour early.
 fn told_instant(clock: ClockTime, due: Int) -> Int {
+  claim is_told(result, clock, due)
+
   days = swiss_time.date_at(due - 60).through(swiss_time.date_at(due + 48 * 60))
   candidates = days.flat_map(day => swiss_time.occurrences(day, clock))
+  prove every instant in candidates {
+    any day in days { swiss_time.occurrences(day, clock).has(instant) }
+  }
 
   // When the clocks go back, one time can mean both a little late and a little early. Late is
   // safer.

@@ -67,3 +67,39 @@ test "a delay of under 22 hours is read back exactly" (due_clock: ClockTime, del
   minutes = Int(delay) % (22 * 60)
   expect told_instant((due_clock + minutes) % 1440, due) == due + minutes
 }
+
+fn clock_at(instant: Int) -> ClockTime {
+  swiss_time.parse_clock(swiss_time.clock_text(instant)[..5]) else panic("not a time")
+}
+
+// Reads the clock minute by minute. A time in the hour that is skipped means an hour later.
+fn next_showing(clock: ClockTime, from: Int) -> Int {
+  spring = at("2027-03-28 03:00")
+  var instant = from
+  while clock_at(instant) != clock {
+    if spring <= instant < spring + 60 and clock_at(instant) == clock + 60 { break }
+    instant += 1
+  }
+
+  instant
+}
+
+test "a told time is the next that the clocks show, from 59 minutes early" (clock: ClockTime) {
+  due = at(each("2027-01-08 00:10", "2027-03-28 04:00", "2027-07-08 23:50", "2027-10-31 04:00"))
+  expect told_instant(clock, due) == next_showing(clock, due - 59)
+}
+
+test "a traveler can be 59 minutes early, and an hour early is 23 hours late" {
+  due = at("2027-01-08 12:00")
+  expect told_instant(11 * 60 + 1, due) == due - 59
+  expect told_instant(11 * 60, due) == due + 23 * 60
+}
+
+test "a delay of under an hour is read back exactly, even while the clocks change" {
+  night = at(each("2027-03-28 00:30", "2027-10-31 00:30"))
+  for due in night..night + 240 {
+    for delay in [0, 1, 30, 59] {
+      expect told_instant(clock_at(due + delay), due) == due + delay
+    }
+  }
+}
