@@ -17,33 +17,99 @@ pub fn plain_words(text: Str) -> List<Text> {
     .map(word => copy word)
 }
 
-fn spellings(station: Station) -> List<List<Text>> {
+// All of one station's names, each as its plain words.
+data Spellings { names: List<List<Text>> }
+
+fn spellings(station: Station) -> Spellings {
   translated = Language.all.map(language => station.name_in(language))
-  (translated + station.aliases + [station.name]).map(name => plain_words(name))
+  Spellings {
+    names: (translated + station.aliases + [station.name]).map(name => plain_words(name)),
+  }
+}
+
+spec fn is_named(station: Spellings, typed: [Text]) -> Bool {
+  any name in station.names { name == typed }
+}
+
+spec fn is_abbreviated(station: Spellings, typed: [Text]) -> Bool {
+  any name in station.names {
+    every beginning in typed {
+      any word in name { word.starts_with(beginning) }
+    }
+  }
+}
+
+// The words are one of this station's names. Or they're no station's whole name, and each begins a
+// word in one of this station's.
+spec fn could_mean(known: [Spellings], typed: [Text], id: Int) -> Bool {
+  if typed.size == 0 or not 0 <= id < known.size { return false }
+  if any station in known { is_named(station, typed) } { return is_named(known[id], typed) }
+  is_abbreviated(known[id], typed)
+}
+
+spec fn means_only(known: [Spellings], typed: [Text], id: Int) -> Bool {
+  could_mean(known, typed, id) and every other in 0..known.size {
+    if could_mean(known, typed, other) { other == id }
+  }
+}
+
+// A station is taken without asking just when the words could mean no other. Otherwise, the
+// traveler is offered each station that they could mean.
+spec fn never_guesses(known: [Spellings], typed: [Text], lookup: Lookup) -> Bool {
+  match lookup {
+    :found(id) => means_only(known, typed, id)
+    :unsure(choices) => choices.size > 0 and every id in 0..known.size {
+      not means_only(known, typed, id) and (if could_mean(known, typed, id) { choices.has(id) })
+    }
+    :unknown => every id in 0..known.size { not could_mean(known, typed, id) }
+  }
+}
+
+pub fn look_up(stations: [Station], text: Str) -> Lookup {
+  claim never_guesses(stations.map(spellings), plain_words(text), result)
+
+  look_up_words(stations.map(spellings), plain_words(text))
 }
 
 // A whole name comes before the beginnings of a name's words, and those come before a misspelling.
-pub fn look_up(stations: [Station], text: Str) -> Lookup {
-  typed = plain_words(text)
+fn look_up_words(known: [Spellings], typed: [Text]) -> Lookup {
+  claim never_guesses(known, typed, result)
+
   if typed.is_empty() { return :unknown }
 
-  var matches = stations_where(stations, name => name == typed)
+  var matches = stations_where(known, name => name == typed)
+  prove every id in 0..known.size { matches.has(id) == is_named(known[id], typed) }
+  prove matches.size == 0 or is_named(known[matches[0]], typed)
   if matches.is_empty() {
-    matches = stations_where(stations, name => abbreviates(typed, name))
+    matches = stations_where(known, name => abbreviates(typed, name))
   }
 
+  // From here on, `matches` has just the stations that the words could mean.
+  prove every id in 0..known.size { matches.has(id) == could_mean(known, typed, id) }
   if matches is [only] { return :found(only) }
+  prove if matches.size > 1 {
+    matches[0] != matches[1]
+      and could_mean(known, typed, matches[0])
+      and could_mean(known, typed, matches[1])
+  }
+
   if matches.is_empty() {
-    matches = stations_where(stations, name => misspells(typed, name))
+    matches = stations_where(known, name => misspells(typed, name))
   }
 
   if matches.is_empty() { :unknown } else { :unsure(matches) }
 }
 
-fn stations_where(stations: [Station], fits: fn([Text]) -> Bool) -> List<StationId> {
+fn stations_where(known: [Spellings], fits: fn([Text]) -> Bool) -> List<StationId> {
+  claim every id in result { id < known.size }
+  claim every i in 1..result.size { result[i - 1] < result[i] }
+  claim every id in 0..known.size {
+    result.has(id) == any name in known[id].names { fits(name) }
+  }
+
   var ids = List<StationId>()
-  for id, station in stations {
-    if spellings(station).any(name => fits(name)) { ids.push(id) }
+  for id, station in known {
+    if station.names.any(name => fits(name)) { ids.push(id) }
   }
 
   ids

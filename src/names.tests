@@ -49,6 +49,23 @@ test "every name that the server prints leads back to its station" {
   }
 }
 
+test "a station's own name and its aliases find it, and only Freiburg is shared" {
+  stations = plan.swiss().stations
+  for id, station in stations {
+    for name in station.aliases + [station.name] {
+      expect (look_up(stations, name) == :found(id)) == (name != "Freiburg")
+    }
+  }
+}
+
+test "digits and accents don't make one name pass for another" {
+  stations =
+    ["Terminal 1", "Terminal 2", "Brüg", "Brug", "Brueg"].map(name => Station { name, change: 0 })
+  expect outcome(stations, "terminal 2") == "Terminal 2"
+  expect outcome(stations, "terminal") == "Terminal 1? Terminal 2?"
+  expect outcome(stations, each("Brug", "Brüg", "Brueg")) == "Brüg? Brug? Brueg?"
+}
+
 test "two stations with one name are never chosen between" (name: Text, typed: Text) {
   twins = [Station { name, change: 0 }, Station { name: "other", aliases: [name], change: 0 }]
   expect look_up(twins, name) is not :found(_)
