@@ -60,3 +60,24 @@ pub spec fn ends_at(timetable: Timetable, query: Query, page: [Journey], deadlin
     }
   }
 }
+
+pub spec fn is_first(timetable: Timetable, query: Query, journey: Journey) -> Bool {
+  every other: Journey {
+    if is_listed(timetable, query, other) { other.departure() >= journey.departure() }
+  }
+}
+
+pub spec fn is_last(timetable: Timetable, query: Query, journey: Journey) -> Bool {
+  every other: Journey {
+    if is_listed(timetable, query, other) { other.departure() <= journey.departure() }
+  }
+}
+
+// The page has four journeys, unless the list ends first.
+pub spec fn fills_forward(timetable: Timetable, query: Query, page: [Journey]) -> Bool {
+  page.size <= 4 and (if 0 < page.size < 4 { is_last(timetable, query, page[page.size - 1]) })
+}
+
+pub spec fn fills_backward(timetable: Timetable, query: Query, page: [Journey]) -> Bool {
+  page.size <= 4 and (if 0 < page.size < 4 { is_first(timetable, query, page[0]) })
+}

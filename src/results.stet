@@ -1,7 +1,10 @@
 // Pages of results. A page is a stretch of a query's list, found from the edge of the page beside
 // it, so the whole list is never worked out.
 import ./journey { Journey, Route, can_take }
-import ./listing { Query, are_neighbors, begins_at, ends_at, is_listed, is_stretch, is_unbeaten }
+import ./listing {
+  Query, are_neighbors, begins_at, ends_at, fills_backward, fills_forward, is_first, is_last,
+  is_listed, is_stretch, is_unbeaten,
+}
 import ./search { earliest_arrival }
 import ./timetable { Timetable }
 
@@ -19,9 +22,11 @@ pub type Results { pub readonly query: Query, pub readonly page: List<Journey> }
 
 pub fn Results.last(self) -> read Journey { @page[@page.size - 1] }
 
-// The page has only possible journeys, in order, and leaves none of the list out between them.
+// The page has only possible journeys, in order, and leaves none of the list out between them. It's
+// short only at an end of the list.
 pub spec fn Results.is_sound(self, timetable: Timetable) -> Bool {
   is_stretch(timetable, @query, @page)
+    and (fills_forward(timetable, @query, @page) or fills_backward(timetable, @query, @page))
 }
 
 // Of the journeys between `start` and `deadline`, returns the one that leaves last.
@@ -83,6 +88,7 @@ fn first_from(timetable: Timetable, route: Route, start: Int) -> Journey? {
 fn page_from(timetable: Timetable, query: Query, start: Int) -> List<Journey> {
   claim is_stretch(timetable, query, result)
   claim begins_at(timetable, query, result, start)
+  claim fills_forward(timetable, query, result)
   claim every other: Journey {
     if can_take(timetable, query.route, max(start, query.not_before), other) { result.size > 0 }
   }
@@ -106,6 +112,7 @@ fn page_from(timetable: Timetable, query: Query, start: Int) -> List<Journey> {
 fn page_until(timetable: Timetable, query: Query, deadline: Int) -> List<Journey> {
   claim is_stretch(timetable, query, result)
   claim ends_at(timetable, query, result, deadline)
+  claim fills_backward(timetable, query, result)
   claim every other: Journey {
     if can_take(timetable, query.route, query.not_before, other) and other.arrival() <= deadline {
       result.size > 0
@@ -128,19 +135,30 @@ fn page_until(timetable: Timetable, query: Query, deadline: Int) -> List<Journey
   page
 }
 
-// Returns none if the list has nothing on that side of the anchor.
-pub fn Results.find(timetable: Timetable, query: Query, anchor: Anchor) -> Results? {
-  claim if result is some(found) { found.query == query and found.is_sound(timetable) }
-  claim match (anchor, result) {
-    (:leave_from(start), some(found)) => begins_at(timetable, query, found.page, start)
-    (:leave_from(start), none) => every other: Journey {
+pub spec fn Results.is_page_at(self, timetable: Timetable, query: Query, anchor: Anchor) -> Bool {
+  @query == query and @is_sound(timetable) and match anchor {
+    :leave_from(start) =>
+      begins_at(timetable, query, @page, start) and fills_forward(timetable, query, @page)
+    :arrive_by(deadline) =>
+      ends_at(timetable, query, @page, deadline) and fills_backward(timetable, query, @page)
+  }
+}
+
+pub spec fn has_no_connection(timetable: Timetable, query: Query, anchor: Anchor) -> Bool {
+  match anchor {
+    :leave_from(start) => every other: Journey {
       not can_take(timetable, query.route, max(start, query.not_before), other)
     }
-    (:arrive_by(deadline), some(found)) => ends_at(timetable, query, found.page, deadline)
-    (:arrive_by(deadline), none) => every other: Journey {
+    :arrive_by(deadline) => every other: Journey {
       not can_take(timetable, query.route, query.not_before, other) or other.arrival() > deadline
     }
   }
+}
+
+// Returns none if the list has nothing on that side of the anchor.
+pub fn Results.find(timetable: Timetable, query: Query, anchor: Anchor) -> Results? {
+  claim if result is some(found) { found.is_page_at(timetable, query, anchor) }
+  claim if result is none { has_no_connection(timetable, query, anchor) }
 
   page = match anchor {
     :leave_from(start) => page_from(timetable, query, start)
@@ -150,30 +168,32 @@ pub fn Results.find(timetable: Timetable, query: Query, anchor: Anchor) -> Resul
   if page.is_empty() { none } else { Results { query, page } }
 }
 
+// This page carries on just where `previous` ends, so no journey is skipped or repeated.
+pub spec fn Results.follows(self, timetable: Timetable, previous: Results) -> Bool {
+  @query == previous.query and are_neighbors(timetable, @query, previous.last(), @page[0])
+}
+
 pub fn Results.later(self, timetable: Timetable) -> Results? {
-  // The next page carries on just where this one ends, so no journey is skipped or repeated.
   claim if result is some(next) {
-    next.query == @query
+    next.follows(timetable, self)
       and next.is_sound(timetable)
-      and are_neighbors(timetable, @query, @last(), next.page[0])
+      and fills_forward(timetable, @query, next.page)
   }
 
-  claim every other: Journey {
-    if is_listed(timetable, @query, other) and other.departure() > @last().departure() {
-      result is not none
-    }
-  }
+  claim if result is none { is_last(timetable, @query, @last()) }
 
   Results.find(timetable, @query, :leave_from(@last().departure() + 1))
 }
 
 pub fn Results.earlier(self, timetable: Timetable) -> Results? {
-  // The page before ends just where this one begins.
-  claim if result is some(previous) { previous.query == @query and previous.is_sound(timetable) }
-  claim if @is_sound(timetable) and result is some(previous) {
-    are_neighbors(timetable, @query, previous.last(), @page[0])
+  claim if result is some(previous) {
+    previous.query == @query
+      and previous.is_sound(timetable)
+      and fills_backward(timetable, @query, previous.page)
   }
 
+  claim if @is_sound(timetable) and result is some(previous) { @follows(timetable, previous) }
+  claim if @is_sound(timetable) and result is none { is_first(timetable, @query, @page[0]) }
   claim every other: Journey {
     if is_listed(timetable, @query, other) and other.arrival() < @page[0].arrival() {
       result is not none
@@ -181,6 +201,49 @@ pub fn Results.earlier(self, timetable: Timetable) -> Results? {
   }
 
   Results.find(timetable, @query, :arrive_by(@page[0].arrival() - 1))
+}
+
+spec fn have_same_times(one: Journey, other: Journey) -> Bool {
+  one.departure() == other.departure() and one.arrival() == other.arrival()
+}
+
+// Two stretches that end at the same place in the list agree, `steps` journeys before that.
+proof fn agree_backward(
+  timetable: Timetable,
+  query: Query,
+  one: [Journey],
+  other: [Journey],
+  steps: Int,
+) {
+  require is_stretch(timetable, query, one), is_stretch(timetable, query, other)
+  require 0 <= steps < min(one.size, other.size)
+  require one[one.size - 1].departure() == other[other.size - 1].departure()
+  claim have_same_times(one[one.size - 1 - steps], other[other.size - 1 - steps])
+
+  if steps > 0 { agree_backward(timetable, query, one, other, steps - 1) }
+}
+
+// "Later" and then "earlier" comes back to the page that the traveler left.
+pub proof fn paging_comes_back(timetable: Timetable, start: Results, next: Results) {
+  require start.is_sound(timetable), start.later(timetable) == next
+  claim if next.earlier(timetable) returns found {
+    found is some(back)
+      and back.page.size == start.page.size
+      and every i in 0..back.page.size { have_same_times(back.page[i], start.page[i]) }
+  }
+
+  prove is_listed(timetable, next.query, start.last()) and next.is_sound(timetable)
+  prove not is_first(timetable, next.query, next.page[0])
+
+  if next.earlier(timetable) is some(back) {
+    prove back.last().departure() == start.last().departure()
+    shared = min(back.page.size, start.page.size)
+    agree_backward(timetable, start.query, back.page, start.page, shared - 1)
+    prove back.page.size == start.page.size
+    prove every i in 0..shared { have_same_times(back.page[i], start.page[i]) } by {
+      agree_backward(timetable, start.query, back.page, start.page, shared - 1 - i)
+    }
+  }
 }
 
 // What a sound page means for the traveler: nobody has to change stations, or change trains in less
