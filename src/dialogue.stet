@@ -1,4 +1,6 @@
 // The course of an inquiry. Nothing here knows which language the caller reads.
+part dialogue/meaning
+
 import ./command { Miss, Request }
 import ./journey { Journey, Route }
 import ./listing { Query }
@@ -44,6 +46,12 @@ pub spec fn Stage.is_sound(self, timetable: Timetable) -> Bool {
 // Fails with a Problem if the request can't be met, and the caller then stays where they are.
 pub fn Stage.after(self, timetable: Timetable, request: Request, now: Instant) -> Stage {
   claim if succeeds and @is_sound(timetable) { result.is_sound(timetable) }
+
+  // The caller gets what they asked for, or else a true reason why they can't.
+  claim if succeeds and @is_sound(timetable) { is_answer(timetable, self, request, now, result) }
+  claim if @is_sound(timetable) and fails problem {
+    is_reason(timetable, self, request, now, problem)
+  }
 
   match (self, request) {
     (_, :restart) => Stage.first()
@@ -93,6 +101,9 @@ fn details_of(results: Results, number: Int) -> View {
 }
 
 fn StationQuestion.answered(self, timetable: Timetable, text: Str) -> Stage {
+  claim if succeeds { answers_station(timetable, self, text, result) }
+  claim if fails problem { refuses_station(timetable, self, text, problem) }
+
   if text.is_empty() { return :station(self) }
   if text.to_int() is some(number) and not @choices.is_empty() {
     return @chosen(@choices[index_of(number, @choices.size)])
@@ -118,6 +129,9 @@ fn index_of(number: Int, count: Size) -> Size {
 }
 
 fn search(timetable: Timetable, route: Route, text: Str, now: Instant) -> Results {
+  claim if succeeds { answers_time(timetable, route, text, now, result) }
+  claim if fails problem { refuses_time(timetable, route, text, now, problem) }
+
   anchor = travel_time.parse(text, now) else fail Problem.unknown_time
   day = swiss_time.date_at(anchor.time())
   if day < timetable.period.first { fail Problem.outside_timetable }
@@ -136,6 +150,9 @@ fn search(timetable: Timetable, route: Route, text: Str, now: Instant) -> Result
 }
 
 fn after_miss(timetable: Timetable, results: Results, journey: Journey, miss: Miss) -> Stage {
+  claim if succeeds { answers_miss(timetable, results, journey, miss, result) }
+  claim if fails problem { refuses_miss(timetable, results, journey, miss, problem) }
+
   // With no number, the caller means a direct journey's train, or the only change.
   trains = journey.legs.size
   if miss.train is none and trains > 2 {

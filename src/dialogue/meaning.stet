@@ -1,0 +1,230 @@
+// Defines what each request asks for and when it may be refused, for the claims in dialogue.stet.
+part of dialogue
+
+import ../listing { fills_backward, fills_forward, is_first, is_last }
+import ../results { has_no_connection }
+
+// `next` is what the caller asked for.
+pub spec fn is_answer(
+  timetable: Timetable,
+  stage: Stage,
+  request: Request,
+  now: Instant,
+  next: Stage,
+) -> Bool {
+  match (stage, request) {
+    (_, :restart) => asks_station(next, origin: none)
+    (_, :back) => is_step_back(stage, next)
+    (:station(question), :answer(text)) => answers_station(timetable, question, text, next)
+    (:time(route), :answer(text)) =>
+      next is :results(found, :list) and answers_time(timetable, route, text, now, found)
+    (:results(results, _), :later) => next is :results(found, :list)
+      and found.follows(timetable, results)
+      and fills_forward(timetable, found.query, found.page)
+    (:results(results, _), :earlier) => next is :results(found, :list)
+      and results.follows(timetable, found)
+      and fills_backward(timetable, found.query, found.page)
+    (:results(results, _), :details(number)) => opens(results, number, next)
+    (:results(results, :list | :details(_)), :answer(text)) => if text.to_int() is some(number) {
+      opens(results, number, next)
+    } else {
+      text.size == 0 and next == stage
+    }
+    (:results(results, :details(journey) | :which_missed(journey, _)), _) => reported_miss(
+      stage, request,
+    ) is some(miss) and answers_miss(timetable, results, journey, miss, next)
+    else => false
+  }
+}
+
+spec fn asks_station(stage: Stage, origin: StationId?) -> Bool {
+  stage is :station(question) and question.origin == origin and question.choices.size == 0
+}
+
+spec fn is_step_back(stage: Stage, next: Stage) -> Bool {
+  match stage {
+    :station(question) =>
+      asks_station(next, if question.choices.size > 0 { question.origin } else { none })
+    :time(route) => asks_station(next, route.origin)
+    :results(results, :list) =>
+      asks_time(next, results.query.route.origin, results.query.route.destination)
+    :results(results, :details(_)) => next == :results(results, :list)
+    :results(results, :which_missed(journey, _)) => next == :results(results, :details(journey))
+  }
+}
+
+spec fn asks_time(stage: Stage, origin: StationId, destination: StationId) -> Bool {
+  stage is :time(route)
+    and route.origin == origin
+    and route.destination == destination
+    and route.after is none
+}
+
+// The caller gave the number of one of the choices, or a name that could mean no other station.
+spec fn picked_station(timetable: Timetable, question: StationQuestion, text: Str) -> StationId? {
+  if question.choices.size > 0 and text.to_int() is some(number) {
+    return if 1 <= number <= question.choices.size { question.choices[number - 1] } else { none }
+  }
+
+  if names.look_up(timetable.stations, text) is :found(station) { station } else { none }
+}
+
+spec fn answers_station(
+  timetable: Timetable,
+  question: StationQuestion,
+  text: Str,
+  next: Stage,
+) -> Bool {
+  if text.size == 0 { return next == :station(question) }
+  match (question.origin, picked_station(timetable, question, text)) {
+    (none, some(origin)) => asks_station(next, origin)
+    (some(origin), some(destination)) =>
+      origin != destination and asks_time(next, origin, destination)
+    (_, none) => next is :station(again)
+      and again.origin == question.origin
+      and names.look_up(timetable.stations, text) == :unsure(again.choices)
+  }
+}
+
+spec fn whole_list(timetable: Timetable, route: Route) -> Query {
+  Query { route, not_before: swiss_time.instant_at(timetable.period.first, 0) }
+}
+
+spec fn answers_time(
+  timetable: Timetable,
+  route: Route,
+  text: Str,
+  now: Instant,
+  found: Results,
+) -> Bool {
+  travel_time.parse(text, now) is some(anchor)
+    and found.is_page_at(timetable, whole_list(timetable, route), anchor)
+}
+
+spec fn opens(results: Results, number: Int, next: Stage) -> Bool {
+  1 <= number <= results.page.size and next == :results(results, :details(results.page[number - 1]))
+}
+
+// What the caller has said about the open journey's missed train. The last time that they gave
+// counts.
+spec fn reported_miss(stage: Stage, request: Request) -> Miss? {
+  said: Miss? = match (stage, request) {
+    (:results(_, :details(_) | :which_missed(..)), :missed(miss)) => miss
+    (:results(_, :which_missed(..)), :answer(text)) => command.parse_miss(text.words().list())
+    else => none
+  }
+
+  if said is some(miss) and miss.clock is none and stage is :results(_, :which_missed(_, clock)) {
+    return Miss { train: miss.train, clock }
+  }
+
+  said
+}
+
+// Returns none unless it's clear which of the journey's trains was missed.
+spec fn missed_leg(journey: Journey, miss: Miss) -> Size? {
+  match (miss.train, journey.legs.size) {
+    (some(number), trains) if 1 <= number <= trains => number - 1
+    (none, 1) => 0
+    (none, 2) => 1
+    else => none
+  }
+}
+
+spec fn answers_miss(
+  timetable: Timetable,
+  results: Results,
+  journey: Journey,
+  miss: Miss,
+  next: Stage,
+) -> Bool {
+  missed = missed_leg(journey, miss)
+    else return miss.train is none and next == :results(results, :which_missed(journey, miss.clock))
+  query = replan.query_after_miss(results.query.route, journey, missed, miss.clock)
+  next is :results(found, :list)
+    and found.is_page_at(timetable, query, :leave_from(query.not_before))
+}
+
+// What the refusal tells the caller is true. So a request that can be met isn't refused.
+pub spec fn is_reason(
+  timetable: Timetable,
+  stage: Stage,
+  request: Request,
+  now: Instant,
+  problem: Problem,
+) -> Bool {
+  match (stage, request) {
+    (_, :restart | :back) => false
+    (:station(question), :answer(text)) => refuses_station(timetable, question, text, problem)
+    (:time(route), :answer(text)) => refuses_time(timetable, route, text, now, problem)
+    (:station(_) | :time(_), _) => problem == :no_results_yet
+    (:results(results, _), :later) =>
+      problem == :no_later and is_last(timetable, results.query, results.last())
+    (:results(results, _), :earlier) =>
+      problem == :no_earlier and is_first(timetable, results.query, results.page[0])
+    (:results(results, _), :details(number)) => refuses_number(number, results.page.size, problem)
+    (:results(results, :list | :details(_)), :answer(text)) => match text.to_int() {
+      some(number) => refuses_number(number, results.page.size, problem)
+      none => problem == :unknown_command and text.size > 0
+    }
+    (:results(_, :list), :missed(_)) => problem == :no_open_journey
+    (:results(results, :details(journey) | :which_missed(journey, _)), _) => match reported_miss(
+      stage, request,
+    ) {
+      some(miss) => refuses_miss(timetable, results, journey, miss, problem)
+      none => problem == :unknown_command
+    }
+  }
+}
+
+spec fn refuses_number(number: Int, count: Int, problem: Problem) -> Bool {
+  problem == :no_such_number and (number < 1 or number > count)
+}
+
+spec fn refuses_station(
+  timetable: Timetable,
+  question: StationQuestion,
+  text: Str,
+  problem: Problem,
+) -> Bool {
+  if text.size == 0 { return false }
+  if picked_station(timetable, question, text) is some(station) {
+    return problem == :same_station and question.origin == station
+  }
+
+  if question.choices.size > 0 and text.to_int() is some(number) {
+    return refuses_number(number, question.choices.size, problem)
+  }
+
+  problem == :unknown_station and names.look_up(timetable.stations, text) is :unknown
+}
+
+spec fn refuses_time(
+  timetable: Timetable,
+  route: Route,
+  text: Str,
+  now: Instant,
+  problem: Problem,
+) -> Bool {
+  anchor = travel_time.parse(text, now) else return problem == :unknown_time
+  day = swiss_time.date_at(anchor.time())
+  match problem {
+    :outside_timetable =>
+      day < timetable.period.first or (day > timetable.period.last and anchor is :arrive_by(_))
+    :no_connection => has_no_connection(timetable, whole_list(timetable, route), anchor)
+    else => false
+  }
+}
+
+spec fn refuses_miss(
+  timetable: Timetable,
+  results: Results,
+  journey: Journey,
+  miss: Miss,
+  problem: Problem,
+) -> Bool {
+  missed = missed_leg(journey, miss)
+    else return miss.train is some(number) and refuses_number(number, journey.legs.size, problem)
+  query = replan.query_after_miss(results.query.route, journey, missed, miss.clock)
+  problem == :no_connection and has_no_connection(timetable, query, :leave_from(query.not_before))
+}
