@@ -11,6 +11,21 @@ pub type Session { language: Language? = none, stage: Stage = Stage.first() }
 
 pub fn Session.new() -> Session { Session {} }
 
+spec fn is_outcome(
+  voice: Voice,
+  before: Stage,
+  request: Request,
+  now: Instant,
+  after: Stage,
+  reply: Reply,
+) -> Bool {
+  next = before.after(voice.timetable, request, now) catch problem {
+    return after == before and reply == voice.refusal(problem, before)
+  }
+
+  after == next and reply == voice.screen(next)
+}
+
 pub fn Session.respond(edit self, timetable: Timetable, command: Command, now: Instant) -> Reply {
   // Whatever the caller says, the journeys that they're shown come from a sound page.
   claim if (old @stage).is_sound(timetable) { @stage.is_sound(timetable) }
@@ -18,6 +33,18 @@ pub fn Session.respond(edit self, timetable: Timetable, command: Command, now: I
   // Changing the language keeps the results, and the caller's place in them.
   claim if command is :language(_) { @stage == old @stage }
   claim if command is :language(some(chosen)) { @language == chosen }
+  claim if command is :language(some(language)) {
+    result == Voice { timetable, language }.screen(@stage)
+  }
+
+  // Asking for help or for a language that we don't speak changes nothing.
+  claim if command is :help(_) | :language(none) { self == old self }
+
+  // A request is carried out on the caller's own stage, and the reply shows how that went.
+  claim if command is :request(request) and old @language is some(language) {
+    @language == language
+      and is_outcome(Voice { timetable, language }, old @stage, request, now, @stage, result)
+  }
 
   match command {
     :language(wish) => @switch_to(timetable, wish)

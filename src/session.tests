@@ -237,6 +237,13 @@ test "before a language is chosen, help comes in the language that it's asked in
   expect caller.say("?").lines.last() == wording.greeting().lines.last()
 }
 
+test "before a language is chosen, a command gets the greeting again, and quit works" {
+  var caller = Caller("rm")
+  expect caller.say(each("later", "missed", "details 1", "language rm")) == wording.greeting()
+  expect caller.session == Session()
+  expect caller.say("fin").encode() == "221 Adieu!\r\n"
+}
+
 const phrases = [
   "", "1", "2", "4", "later", "earlier", "missed", "missed 1", "missed 2 03:00", "back", "new", "?",
   "Zürich", "Locarno", "now", "arrive 2027-07-01", "language fr", "lingua it",
