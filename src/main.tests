@@ -25,6 +25,31 @@ test "the server asks for a language until it gets one that it speaks" with scen
   })
 }
 
+// The simulated clock starts on 1 March 2027, just after 10:00 in Switzerland. Trains leave Bern
+// for Thun at 10:06 and 10:34.
+test "now is the minute in which the caller says it" with scenarios {
+  (pause, first) = each((0m, "10:06"), (6m, "10:06"), (7m, "10:34"))
+  with_server(() => {
+    _ = send("a", "en\nBern\nThun\n")
+    wait(pause)
+    expect send("a", "now\n").contains("210-1  Mon 2027-03-01  {first} →")
+  })
+}
+
+test "today begins at midnight in Switzerland, in summer too" with scenarios {
+  // These are a minute before and at midnight, on 1 March and on 1 July.
+  (later, day) = each(
+    (13h + 59m, "Mon 2027-03-01"),
+    (14h, "Tue 2027-03-02"),
+    (24h * 122 + 12h + 59m, "Thu 2027-07-01"),
+    (24h * 122 + 13h, "Fri 2027-07-02"),
+  )
+  with_server(() => {
+    scenarios.move_clock(later)
+    expect send("a", "en\nBern\nThun\n10:00\n").contains("210-1  {day}  10:06 →")
+  })
+}
+
 test "callers who talk at the same time keep their own languages and results" with scenarios {
   calls = [
     ("de\nGinevra\n", "Bern", "Genf → Bern"),

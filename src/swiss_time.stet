@@ -12,7 +12,11 @@ pub type ClockTime = Int where 0 <= it < 24 * 60
 
 const zurich: zone.Zone = tzdata.load("Europe/Zurich") else panic("tzdata has Zurich")
 
-pub fn instant_of(moment: Moment) -> Instant { moment.ms().floor_div(60_000) }
+pub fn instant_of(moment: Moment) -> Instant {
+  claim result * 60_000 <= moment.ms() < (result + 1) * 60_000
+
+  moment.ms().floor_div(60_000)
+}
 
 fn local(instant: Int) -> zone.LocalTime { zurich.to_local(Moment.from_ms(instant * 60_000)) }
 

@@ -19,6 +19,11 @@ pub const options: listener.Options = listener.Options {
 }
 
 pub fn handle_connection(edit connection: listener.Connection, timetable: Timetable) {
+  // "Now" is what the clock last said.
+  claim before Session.respond(now: given) {
+    last Clock.now returned moment and given == swiss_time.instant_of(moment)
+  }
+
   var session = Session()
   connection.send(wording.greeting().encode())
 
