@@ -1,0 +1,195 @@
+// Reads the facts back out of the replies, and compares them with the journeys that they describe.
+// Dates, times and transfer times are worked out here without the program's helpers.
+import ./fixtures { at }
+import ./listing { Query }
+import ./plan
+
+table weekday_names(language: Language) -> [Str; 7] {
+  :de => ["Mo", "Di", "Mi", "Do", "Fr", "Sa", "So"]
+  :fr => ["lun", "mar", "mer", "jeu", "ven", "sam", "dim"]
+  :it => ["lun", "mar", "mer", "gio", "ven", "sab", "dom"]
+  :en => ["Mon", "Tue", "Wed", "Thu", "Fri", "Sat", "Sun"]
+}
+
+// Keeps a line's weekdays, dates, times and numbers, and writes them the same in any language.
+fn facts_in(line: Str, language: Language) -> Text {
+  var facts = List<Text>()
+  for word in line.words().map(word => word.trim_chars(ascii_set(".,()"))) {
+    if weekday_names(language).find(word) is some(index) {
+      facts.push("day{index + 1}")
+    } else if word.split('.').list() is [day, month, year] {
+      facts.push("{year}-{month}-{day}")
+    } else if word.bytes.any(byte => byte.is_digit()) {
+      facts.push(word)
+    }
+  }
+
+  facts.join(" ")
+}
+
+// These three only know winter time, which is an hour ahead of UTC.
+fn day_number(instant: Int) -> Int { (instant + 60) / 1440 }
+
+fn day_facts(instant: Int) -> Text {
+  "day{(day_number(instant) + 3) % 7 + 1} {Date.from_day_number(day_number(instant))}"
+}
+
+fn clock_facts(instant: Int, since: Int) -> Text {
+  mark = if day_number(instant) > day_number(since) { "+1" } else { "" }
+  "{((instant + 60) / 60 % 24).zero_pad(2)}:{(instant % 60).zero_pad(2)}{mark}"
+}
+
+fn length_facts(minutes: Int) -> Text {
+  if minutes >= 60 { "{minutes / 60} {(minutes % 60).zero_pad(2)}" } else { "{minutes}" }
+}
+
+fn leaves(leg: Leg) -> Int { leg.run.start + leg.from.departs }
+fn arrives(leg: Leg) -> Int { leg.run.start + leg.to.arrives }
+
+// Expects these facts and no others, and these stations and lines in this order.
+fn Voice.check(self, line: Str, facts: [Text], names: [Text] = []) {
+  expect facts_in(line, @language) == facts.filter(fact => not fact.is_empty()).join(" ")
+  var rest = line
+  for name in names {
+    expect rest.contains(name)
+    rest = rest.cut_text(name).1 else ""
+  }
+}
+
+fn Voice.name_at(self, stop: Stop) -> Text {
+  @timetable.stations[stop.platform.hall.station].name_in(@language)
+}
+
+fn changes_fact(journey: Journey) -> Text {
+  if journey.legs.size > 1 { "{journey.legs.size - 1}" } else { "" }
+}
+
+fn Voice.check_list(self, results: Results) {
+  lines = @screen(:results(results, :list)).lines
+  expect lines.size == results.page.size + 2
+  for index, journey in results.page {
+    (first, last) = (journey.legs[0], journey.last_leg())
+    trains = journey.legs.map(leg => copy @timetable.lines[leg.line].name)
+    @check(lines[0], [], [@name_at(first.from), @name_at(last.to)])
+    @check(
+      lines[index + 1],
+      [
+        "{index + 1}",
+        day_facts(leaves(first)),
+        clock_facts(leaves(first), leaves(first)),
+        clock_facts(arrives(last), leaves(first)),
+        length_facts(arrives(last) - leaves(first)),
+        "{first.from.platform.number}",
+        changes_fact(journey),
+        facts_in(trains.join(" "), :en),
+      ],
+      trains,
+    )
+  }
+}
+
+fn Voice.check_details(self, results: Results, journey: Journey) {
+  lines = @screen(:results(results, :details(journey))).lines
+  expect lines.size == 4 * journey.legs.size + 1
+  (first, last) = (journey.legs[0], journey.last_leg())
+  start = leaves(first)
+  @check(
+    lines[0],
+    [day_facts(start), length_facts(arrives(last) - start), changes_fact(journey)],
+    [@name_at(first.from), @name_at(last.to)],
+  )
+
+  for index, leg in journey.legs {
+    line = @timetable.lines[leg.line]
+    is_after_midnight = day_number(leaves(leg)) > day_number(leg.run.start)
+    @check(
+      lines[4 * index + 1],
+      [
+        "{index + 1}",
+        facts_in(line.name, :en),
+        "{leg.run.number}",
+        if is_after_midnight { day_facts(leg.run.start) } else { "" },
+      ],
+      [line.name, @name_at(line.stops[line.stops.size - 1])],
+    )
+
+    for (row, instant, stop) in [(2, leaves(leg), leg.from), (3, arrives(leg), leg.to)] {
+      @check(
+        lines[4 * index + row],
+        [clock_facts(instant, start), "{stop.platform.number}"],
+        [@name_at(stop)],
+      )
+    }
+
+    if index > 0 {
+      off = journey.legs[index - 1]
+      station = @timetable.stations[off.to.platform.hall.station]
+      needed = station.change + (if changes_halls(off, leg) { station.walk } else { 0 })
+      @check(lines[4 * index], [length_facts(leaves(leg) - arrives(off)), length_facts(needed)])
+    }
+  }
+}
+
+fn changes_halls(off: Leg, onto: Leg) -> Bool {
+  off.to.platform.hall.index != onto.from.platform.hall.index
+}
+
+fn Voice.check_boardings(self, results: Results, journey: Journey) {
+  lines = @screen(:results(results, :which_missed(journey, none))).lines
+  expect lines.size == journey.legs.size + 1
+  for index, leg in journey.legs {
+    name = @timetable.lines[leg.line].name
+    @check(
+      lines[index],
+      ["{index + 1}", clock_facts(leaves(leg), leaves(journey.legs[0])), facts_in(name, :en)],
+      [@name_at(leg.from), name],
+    )
+  }
+}
+
+test "every language shows a journey's own dates, times, trains, platforms and waits" {
+  swiss = plan.swiss()
+  count = swiss.stations.size
+  var shown = List<Journey>()
+  for origin in 0..count {
+    // Each search starts on another day, and every other one runs into the night.
+    start = at("2026-12-20 09:00") + origin * 1440 + origin % 2 * 11 * 60
+    query = Query { route: Route { origin, destination: (origin + 11) % count }, not_before: 0 }
+    results = try Results.find(swiss, query, :leave_from(start))
+    shown.extend(results.page)
+    for language in Language.all {
+      voice = Voice { timetable: swiss, language }
+      voice.check_list(results)
+      for journey in results.page {
+        voice.check_details(results, journey)
+        voice.check_boardings(results, journey)
+      }
+    }
+  }
+
+  // The sample has to have the cases that are easy to get wrong.
+  expect shown.any(one => one.legs.size == 1)
+  expect shown.any(one => one.legs.size > 1 and changes_halls(one.legs[0], one.legs[1]))
+  expect shown.any(one => one.legs.size > 1 and not changes_halls(one.legs[0], one.legs[1]))
+  expect shown.any(one => day_number(one.arrival()) > day_number(one.departure()))
+  expect shown.any(one => one.legs.any(leg => day_number(leaves(leg)) > day_number(leg.run.start)))
+}
+
+test "every language names the same day, and the same arrival for a new plan" {
+  swiss = plan.swiss()
+  voice = Voice { timetable: swiss, language: each(Language.all) }
+  for days in 0..7 {
+    arrival = Arrival {
+      hall: swiss.lines[0].stops[1].platform.hall,
+      time: at("2026-12-28 00:05") + days * 1440,
+    }
+
+    voice.check(
+      voice.replanned_note(arrival),
+      [day_facts(arrival.time), "00:05"],
+      [voice.language.pick("Genf", "Genève", "Ginevra", "Geneva")],
+    )
+  }
+
+  voice.check(voice.validity(), ["day7 2026-12-13", "day6 2027-12-11"])
+}
