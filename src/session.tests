@@ -1,24 +1,6 @@
+import ./caller { Caller }
 import ./fixtures { at }
 import ./plan
-
-type Caller { swiss: Timetable, session: Session = Session() }
-
-// Starts a call, and says the lines, which are separated by bars.
-fn Caller.new(lines: Str) -> Caller {
-  var caller = Caller { swiss: plan.swiss() }
-  _ = caller.say(lines)
-  caller
-}
-
-// Returns the reply to the last of the lines.
-fn Caller.say(edit self, lines: Str) -> Reply {
-  var reply = wording.greeting()
-  for line in lines.split('|') {
-    reply = @session.respond(@swiss, command.parse(line), at("2027-01-08 08:00"))
-  }
-
-  reply
-}
 
 test "an inquiry clarifies a station and lists journeys" {
   var caller = Caller("fr")

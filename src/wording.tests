@@ -1,8 +1,11 @@
 // Reads the facts back out of the replies, and compares them with the journeys that they describe.
 // Dates, times and transfer times are worked out here without the program's helpers.
+import ./caller { Caller }
+import ./command { Miss }
 import ./fixtures { at }
 import ./listing { Query }
 import ./plan
+import ./travel_time
 
 table weekday_names(language: Language) -> [Str; 7] {
   :de => ["Mo", "Di", "Mi", "Do", "Fr", "Sa", "So"]
@@ -192,4 +195,86 @@ test "every language names the same day, and the same arrival for a new plan" {
   }
 
   voice.check(voice.validity(), ["day7 2026-12-13", "day6 2027-12-11"])
+}
+
+// The facts can all be right while the words around them say something else.
+test "in each language, a reply uses the words that give it its meaning" {
+  swiss = plan.swiss()
+  change = "Biel|Thun|09:20|1"
+  cases: List<(Text, Int, Text)> = [
+    ("", 310, "Von wo|D'où|Da dove|Where from"),
+    ("Bern", 311, "Wohin|Où allez|Dove va|Where to"),
+    ("Basel", 320, "Welchen Bahnhof|quelle gare|Quale stazione|Which station"),
+    ("Bern|Thun", 312, "Wann|Quand|Quando|When"),
+    ("Bern|St. Moritz|now|1|missed", 321, "Welchen Zug|Quel train|Quale treno|Which train"),
+    ("Bern|Thun|now", 210, "Gleis 6  direkt|voie 6  direct|binario 6  diretto|platform 6  direct"),
+    (change, 211, "1 Umstieg|1 changement|1 cambio|1 change"),
+    (
+      change,
+      211,
+      "Zug 3318, Richtung|train 3318, direction|treno 3318, direzione|train 3318, towards",
+    ),
+    (change, 211, "ab  09:22|dép.  09:22|part.  09:22|dep.  09:22"),
+    (change, 211, "an  09:48|arr.  09:48|arr.   09:48|arr.  09:48"),
+    (change, 211, "18 min Wartezeit|18 min d'attente|18 min di attesa|18 min wait"),
+    (change, 211, "davon 8 min|dont 8 min|di cui 8 min|including 8 min"),
+    ("{change}|missed", 210, "Ihrer Ankunft|votre arrivée|suo arrivo|your arrival"),
+    ("Bern|Thun|2026-12-13|earlier", 450, "Keine frühere|relation plus tôt|precedente|no earlier"),
+    (
+      "Bern|Thun|2027-12-11 23:30|later",
+      450,
+      "Keine spätere|relation plus tard|successivo|no later",
+    ),
+    (
+      "Bern|Thun|2027-12-12",
+      450,
+      "Keine Verbindung.|Aucune relation.|Nessun collegamento.|no connection",
+    ),
+    ("Bern|Thun|2026-12-12", 450, "450-Der Fahrplan|450-L'horaire|450-L'orario|450-The timetable"),
+    ("Paris", 500, "unbekannt|inconnue|sconosciuta|isn't known"),
+    ("Bern|Berna", 500, "gleich|identiques|coincidono|where you start"),
+    ("Basel|3", 500, "Diese Nummer|Ce numéro|Questo numero|That number"),
+    ("Bern|Thun|soon", 500, "Datum oder Zeit|Date ou heure|Data o ora|date or time"),
+    ("Bern|Thun|now|x", 500, "Nicht verstanden|Commande non|Comando non|That wasn't"),
+    ("later", 503, "noch keine|pas encore|ancora risultati|no results yet"),
+    ("Bern|Thun|now|missed", 503, "zuerst|d'abord|Apra prima|journey first"),
+  ]
+  for (lines, code, phrases) in cases {
+    var caller = Caller { swiss }
+    for index, language in Language.all {
+      reply = caller.say("language {language}|new|{lines}")
+      expect reply.status.code == code
+      expect reply.encode().contains(phrases.split('|').list()[index])
+    }
+  }
+}
+
+test "the commands and times that are suggested mean the same in each language" {
+  var caller = Caller("{each(Language.all)}|Bern")
+  now = at("2027-01-08 08:00")
+  examples = (try (try caller.say("Thun").lines.last()).cut('(').1).trim_suffix(")")
+  expect examples.split('|').map(text => travel_time.parse(text, now)) == [
+    :leave_from(now),
+    :leave_from(at("2027-01-08 08:30")),
+    :leave_from(at("2027-01-09 08:30")),
+    :arrive_by(at("2027-03-05 17:00")),
+  ]
+
+  on_list = (try caller.say("now").lines.last()).split('|').map(command.parse)
+  expect on_list[1..] == [:request(:earlier), :request(:later), :request(:restart), :quit]
+
+  on_details =
+    (try caller.say("1").lines.last()).split('|').map(text => command.parse(text.cut('[').0))
+  expect on_details == [:request(:missed(Miss {})), :request(:back), :request(:restart), :quit]
+
+  in_help = caller.say("?").lines[2..9].map(line => command.parse(line.cut_text("  ").0))
+  expect in_help is [
+    :request(:earlier),
+    :request(:later),
+    :request(:missed(Miss { train: some(2), clock: some(555) })),
+    :request(:back),
+    :request(:restart),
+    :language(some(_)),
+    :quit,
+  ]
 }
