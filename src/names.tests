@@ -40,6 +40,14 @@ test "a misspelling is only ever a suggestion" {
   }
 }
 
+test "a suggestion has at most one slip for every four letters, and two in all" {
+  stations = plan.swiss().stations
+  expect outcome(stations, "Wimterthor") == "Winterthur?"
+  for text in ["Zog", "Lacorno", "Yvardon les Bainxy"] {
+    expect outcome(stations, text) == "unknown"
+  }
+}
+
 test "every name that the server prints leads back to its station" {
   stations = plan.swiss().stations
   for id, station in stations {

@@ -13,6 +13,20 @@ test "an inquiry clarifies a station and lists journeys" {
   ]
 }
 
+test "a number picks the station that was listed with it, also after a change of language" {
+  var caller = Caller("en")
+  for name in ["Zürich", "Freiburg", "Interlacken", "B"] {
+    for language in Language.all {
+      listed = caller.say("language en|new|{name}|language {language}").lines
+      expect listed.size > 2
+      for line in listed[..listed.size - 1] {
+        (number, station) = line.cut_text("  ")
+        expect caller.say("new|{name}|{number}").lines[0] == "{try station} → …"
+      }
+    }
+  }
+}
+
 test "a bad answer leaves the question open" {
   (before, answer, code) = each(
     ("en", "Paris", 500),

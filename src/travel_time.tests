@@ -26,6 +26,20 @@ test "a date alone covers what's left of that day" {
   expect parse("arrivo domani", now()) == :arrive_by(at("2027-01-09 23:59"))
 }
 
+test "each word for a day, a departure or an arrival has its meaning" {
+  meanings: List<(Text, Text, Anchor)> = [
+    ("jetzt maintenant adesso ora now", "", :leave_from(now())),
+    ("heute aujourd'hui aujourd’hui oggi today", "00:05", :leave_from(at("2027-01-08 00:05"))),
+    ("morgen demain domani tomorrow", "00:05", :leave_from(at("2027-01-09 00:05"))),
+    ("ab Abfahrt départ partenza depart", "9h", :leave_from(at("2027-01-08 09:00"))),
+    ("an Ankunft bis arrivée arrivo arrive by", "9h", :arrive_by(at("2027-01-08 09:00"))),
+    ("am um le à il alle on at", "2.3.2027 9h", :leave_from(at("2027-03-02 09:00"))),
+  ]
+  for (words, rest, anchor) in meanings {
+    for word in words.words() { expect parse("{word} {rest}", now()) == anchor }
+  }
+}
+
 test "an answer that is impossible or could be misread is refused" {
   text = each(
     "29.2.2027",
