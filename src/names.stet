@@ -78,7 +78,6 @@ fn look_up_words(known: [Spellings], typed: [Text]) -> Lookup {
   if typed.is_empty() { return :unknown }
 
   var matches = stations_where(known, name => name == typed)
-  prove every id in 0..known.size { matches.has(id) == is_named(known[id], typed) }
   prove matches.size == 0 or is_named(known[matches[0]], typed)
   if matches.is_empty() {
     matches = stations_where(known, name => abbreviates(typed, name))

@@ -77,6 +77,8 @@ pub fn Plan.build(self) -> Timetable {
 
   for at, line in @lines {
     invariant lines.size == 2 * at
+
+    // Each written line so far has become its way out, followed by its way back.
     invariant every i in 0..at { is_line(self, @lines[i], lines[2 * i], lines[2 * i + 1]) }
 
     (out, back) = @stops_of(line)
@@ -107,6 +109,7 @@ fn Plan.stops_of(self, line: LinePlan) -> (List<Stop>, List<Stop>) {
         and back[i].arrives == total - out[i].departs
     }
 
+    // The rides on the way back follow from these, since its times mirror them.
     invariant every i in 1..at { out[i].arrives - out[i - 1].departs == line.stops[i].ride }
 
     arrives = departs + stop.ride

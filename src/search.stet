@@ -41,6 +41,7 @@ fn onward_legs(timetable: Timetable, position: Position) -> List<Leg> {
 
   var legs = List<Leg>()
   for index, line in timetable.lines {
+    // The lines before this one have nothing more to offer.
     invariant every other: Leg {
       if can_board(timetable, position, other) and other.line < index { has_as_good(legs, other) }
     }
