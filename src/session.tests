@@ -201,6 +201,15 @@ test "the last arrival time that was given counts, however the question is answe
   expect lines[2].starts_with("1  Fri 2027-01-08  13:58")
 }
 
+test "a time that is given for the next day's train of a new plan is on that day" {
+  var caller = Caller("en|Bern|Domodossola|10:00|1|missed")
+  expect caller.say("later").lines[5].starts_with("4  Sat 2027-01-09  12:22")
+
+  lines = caller.say("4|missed 14:30").lines
+  expect lines[1] == "Replanned from your arrival: Brig, Sat 2027-01-09 14:30"
+  expect lines[2].starts_with("1  Sat 2027-01-09  16:22")
+}
+
 test "details opens a journey, even while the server asks which train was missed" {
   var caller = Caller("en|Bern|St. Moritz|arrive 14:00")
   second = caller.say("2")
