@@ -56,6 +56,9 @@ pub fn query_after_miss(route: Route, journey: Journey, missed: Size, clock: Clo
   // That change is counted from the time that they gave.
   claim goes_on_from(result, route, journey, missed, clock)
 
+  // An arrival that was put a day too early would offer trains that have gone.
+  claim result.route.after is some(off) and off.time > journey.legs[missed].departure() - 12 * 60
+
   leg = journey.legs[missed]
 
   // A journey that was itself replanned begins with a change, from the train that was late.

@@ -103,3 +103,26 @@ test "a delay of under an hour is read back exactly, even while the clocks chang
     }
   }
 }
+
+test "an arrival up to 12 hours after the train left is read back exactly, after any wait" (
+  wait: u16,
+  delay: u16,
+  is_new_plan: Bool,
+) {
+  var route = Route { origin: 0, destination: 2 }
+  planned = try search.earliest_arrival(junction(0), route, day_zero())
+  var train = planned.legs[1]
+  train.run.start += wait
+
+  var journey = Journey { legs: [planned.legs[0], train] }
+  if is_new_plan {
+    route = Route { origin: 1, destination: 2, after: planned.legs[0].alighting() }
+    journey = Journey { legs: [train] }
+  }
+
+  for late in [0, Int(delay) % 720, 720] {
+    arrival = train.departure() + late
+    query = query_after_miss(route, journey, journey.legs.size - 1, clock_at(arrival))
+    expect query.route.after?.time == arrival
+  }
+}
