@@ -21,7 +21,7 @@
 - An empty line repeats the screen, except that it answers "when?" with now.
 - A date outside the timetable is refused, but its last day's night trains can be found on the morning after, by departure or by arrival.
 - `missed` with no number means a direct journey's train, or the only change. With more changes, the server asks.
-- `missed` with no time assumes that the traveler arrived just as that train left. A time that they give is read as from an hour before they were due to about 23 hours after. For the first train of a new plan, they were due at the arrival that this plan assumed.
+- `missed` with no time assumes that the traveler arrived just as that train left. A time that they give is read as from an hour before they were due to about 23 hours after. For the first train of a new plan, they were due at the arrival that this plan assumed. If they were due over 11 hours before the train left, it's read as within 12 hours of the train instead.
 - While the server asks which train was missed, it keeps the last arrival time that was given.
 - A new plan replaces the results. It has only trains that leave after the missed one, however far back the traveler pages. `back` from its list asks for a time from that station, and forgets the missed train.
 - When the clocks change, a train under way keeps its running times. A start or a requested time in the skipped hour moves an hour later, and in the repeated hour it means the first. The time in `missed` means the second, if the first is before the traveler was due. Times in that hour are shown with CEST or CET.

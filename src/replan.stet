@@ -64,7 +64,10 @@ pub fn query_after_miss(route: Route, journey: Journey, missed: Size, clock: Clo
   // A journey that was itself replanned begins with a change, from the train that was late.
   feeder: Arrival? = if missed > 0 { journey.legs[missed - 1].alighting() } else { route.after }
   due = feeder else Arrival { hall: leg.from.platform.hall, time: leg.departure() }
-  time = if clock is some(told) { told_instant(told, due.time) } else { leg.departure() }
+
+  // After a long wait, the traveler means a time within 12 hours of the train's.
+  expected = max(due.time, leg.departure() - 11 * 60)
+  time = if clock is some(told) { told_instant(told, expected) } else { leg.departure() }
   Query {
     route: Route { ..route, origin: leg.from.station(), after: Arrival { hall: due.hall, time } },
     not_before: leg.departure() + 1,
