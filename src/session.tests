@@ -210,6 +210,16 @@ test "a time that is given for the next day's train of a new plan is on that day
   expect lines[2].starts_with("1  Sat 2027-01-09  16:22")
 }
 
+test "when the delay grows, the server doesn't assume that the next change was the one missed" {
+  var caller = Caller("en|Bern|St. Moritz|09:00|1|missed 2 10:40|1")
+  expect caller.say("missed 11:35").lines == [
+    "1  11:38  Zurich Main Station  IC 3",
+    "2  12:58  Chur                 IR 38",
+    "Which train did you miss? (number)",
+  ]
+  expect caller.say("1").lines[2].starts_with("1  Fri 2027-01-08  12:38")
+}
+
 test "details opens a journey, even while the server asks which train was missed" {
   var caller = Caller("en|Bern|St. Moritz|arrive 14:00")
   second = caller.say("2")
