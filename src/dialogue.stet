@@ -153,6 +153,14 @@ fn after_miss(timetable: Timetable, results: Results, journey: Journey, miss: Mi
   claim if succeeds { answers_miss(timetable, results, journey, miss, result) }
   claim if fails problem { refuses_miss(timetable, results, journey, miss, problem) }
 
+  // The server never guesses at which of several changes the traveler is stranded.
+  claim if succeeds and miss.train is none and result is :results(found, :list) {
+    every index, leg in journey.legs {
+      is_change = index > 0 or results.query.route.after is not none
+      if is_change { found.query.route.origin == leg.from.station() }
+    }
+  }
+
   // With no number, the caller means a direct journey's train, or the only change.
   trains = journey.legs.size
   if miss.train is none and trains > 2 {
