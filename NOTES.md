@@ -20,7 +20,7 @@
 - A time alone is today's, even if it has passed. A date alone means from 00:00, or from now if it's today, or by 23:59 for an arrival.
 - An empty line repeats the screen, except that it answers "when?" with now.
 - A date outside the timetable is refused, but its last day's night trains can be found on the morning after, by departure or by arrival.
-- `missed` with no number means a direct journey's train, or the only change. With more changes, the server asks.
+- `missed` with no number means a direct journey's train, or the only change. With more changes, the server asks. Boarding a new plan's first train counts as a change.
 - `missed` with no time assumes that the traveler arrived just as that train left. A time that they give is read as from an hour before they were due to about 23 hours after. For the first train of a new plan, they were due at the arrival that this plan assumed. If they were due over 11 hours before the train left, it's read as within 12 hours of the train instead.
 - While the server asks which train was missed, it keeps the last arrival time that was given.
 - A new plan replaces the results. It has only trains that leave after the missed one, however far back the traveler pages. `back` from its list asks for a time from that station, and forgets the missed train.

@@ -161,9 +161,11 @@ fn after_miss(timetable: Timetable, results: Results, journey: Journey, miss: Mi
     }
   }
 
-  // With no number, the caller means a direct journey's train, or the only change.
+  // With no number, the caller means a direct journey's train, or the only change. A new plan
+  // begins with a change.
   trains = journey.legs.size
-  if miss.train is none and trains > 2 {
+  changes = if results.query.route.after is none { trains - 1 } else { trains }
+  if miss.train is none and changes > 1 {
     return :results(results, :which_missed(journey, miss.clock))
   }
 

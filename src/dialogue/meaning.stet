@@ -122,11 +122,11 @@ spec fn reported_miss(stage: Stage, request: Request) -> Miss? {
 }
 
 // Returns none unless it's clear which of the journey's trains was missed.
-spec fn missed_leg(journey: Journey, miss: Miss) -> Size? {
+spec fn missed_leg(route: Route, journey: Journey, miss: Miss) -> Size? {
   match (miss.train, journey.legs.size) {
     (some(number), trains) if 1 <= number <= trains => number - 1
     (none, 1) => 0
-    (none, 2) => 1
+    (none, 2) if route.after is none => 1
     else => none
   }
 }
@@ -138,7 +138,7 @@ spec fn answers_miss(
   miss: Miss,
   next: Stage,
 ) -> Bool {
-  missed = missed_leg(journey, miss)
+  missed = missed_leg(results.query.route, journey, miss)
     else return miss.train is none and next == :results(results, :which_missed(journey, miss.clock))
   query = replan.query_after_miss(results.query.route, journey, missed, miss.clock)
   next is :results(found, :list)
@@ -223,7 +223,7 @@ spec fn refuses_miss(
   miss: Miss,
   problem: Problem,
 ) -> Bool {
-  missed = missed_leg(journey, miss)
+  missed = missed_leg(results.query.route, journey, miss)
     else return miss.train is some(number) and refuses_number(number, journey.legs.size, problem)
   query = replan.query_after_miss(results.query.route, journey, missed, miss.clock)
   problem == :no_connection and has_no_connection(timetable, query, :leave_from(query.not_before))
