@@ -80,6 +80,14 @@ test "a line may arrive in pieces, and bytes that aren't text are just a bad ans
   })
 }
 
+test "a name from a Latin-1 terminal is put to the caller" with scenarios {
+  with_server(() => {
+    _ = send("a", "fr\n")
+    reply = write_bytes("a", ['B', 0xe2, 'l', 'e', '\n'], 1s).bytes().utf8_lossy()
+    expect reply.starts_with("320-1  Bâle CFF\r\n320-2  Bâle Gare badoise\r\n")
+  })
+}
+
 test "a line that is too long ends the call" with scenarios {
   with_server(() => {
     _ = receive("a")
