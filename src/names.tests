@@ -66,6 +66,31 @@ test "a station's own name and its aliases find it, and only Freiburg is shared"
   }
 }
 
+// Returns the station's names, with each letter in turn replaced by `damage`.
+fn damaged_names(station: Station, damage: Char) -> Set<Text> {
+  var damaged = Set<Text>()
+  for language in Language.all {
+    name = station.name_in(language)
+    for (at, letter) in unicode.char_indices(name) {
+      if unicode.is_letter(letter) {
+        damaged.add("{name[..at]}{damage}{name[at + letter.utf8_size()..]}")
+      }
+    }
+  }
+
+  damaged
+}
+
+test "a damaged letter never makes one name pass for another" {
+  stations = plan.swiss().stations
+  damage = each('\u{fffd}', '?', '^', '¢', '\u{1a}')
+  for station in stations {
+    for typed in damaged_names(station, damage) {
+      if look_up(stations, typed) is :found(taken) { expect stations[taken].name == station.name }
+    }
+  }
+}
+
 test "digits and accents don't make one name pass for another" {
   stations =
     ["Terminal 1", "Terminal 2", "Brüg", "Brug", "Brueg"].map(name => Station { name, change: 0 })
