@@ -16,6 +16,7 @@
 ## Other rules
 - A page has four journeys, numbered from 1, or fewer at either end of the list. Of journeys with the same times, it shows one with the fewest changes.
 - A whole name wins over a longer one, so "Genf" is Genève and not its airport. A misspelled name is always put to the caller, even if only one station is close. It may have one slip for every four letters, and two at most.
+- Spaces and punctuation separate a name's words. A symbol, a "?" or a byte that isn't UTF-8 counts as a slip, since it may be a garbled letter.
 - "Now" is the current minute, so a train that leaves in that minute is still offered.
 - A time alone is today's, even if it has passed. A date alone means from 00:00, or from now if it's today, or by 23:59 for an arrival.
 - An empty line repeats the screen, except that it answers "when?" with now.

@@ -7,12 +7,18 @@ import ./timetable { Station, StationId }
 // `unsure` has to be put to the traveler, even if it has only one station.
 pub type Lookup = found(StationId) | unsure(List<StationId>) | unknown
 
+// A symbol or a "?" may be a letter that the caller's terminal garbled. Split there, "B?le" would
+// abbreviate Yverdon-les-Bains.
+fn separates_words(c: Char) -> Bool {
+  is_punctuation = unicode.category(c).label.starts_with("P")
+  c.is_space() or (is_punctuation and c != '?')
+}
+
 // Splits text into words without case, accents or punctuation. "Zuerich" is how people write
 // "Zürich" without an umlaut, so both become "zurich".
 pub fn plain_words(text: Str) -> List<Text> {
   folded = text_search.fold(text).replace("ae", "a").replace("oe", "o").replace("ue", "u")
-  unicode
-    .split_where(folded, c => not unicode.is_letter(c) and not c.is_digit())
+  unicode.split_where(folded, separates_words)
     .filter(word => not word.is_empty())
     .map(word => copy word)
 }
