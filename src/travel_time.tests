@@ -50,6 +50,8 @@ test "an answer that is impossible or could be misread is refused" {
     "now tomorrow",
     "ab an 8:00",
     "12:30 am",
+    "12:30 am tomorrow",
+    "8:00 am Morgen",
     "8:00 pm",
     "soon",
   )
