@@ -58,6 +58,30 @@ test "an answer that is impossible or could be misread is refused" {
   expect parse(text, now()) is none
 }
 
+test "a morning time with am is read rightly or refused, wherever the day stands" {
+  minutes = each("00", "59")
+  for hour in 1..=12 {
+    clock = "{hour}:{minutes}"
+    meant = at("2027-01-09 {hour % 12}:{minutes}")
+    for day in ["tomorrow", "2027-01-09", "on 2027-01-09", "9.1.2027"] {
+      for text in ["{clock} am {day}", "{day} {clock} am", "{day} {clock} am arrive"] {
+        expect parse(text, now()) is none or parse(text, now())?.time() == meant
+      }
+    }
+
+    for text in ["{clock} am Morgen", "am Morgen um {clock}"] {
+      expect parse(text, now()) is none or parse(text, now())?.time() == meant - 24 * 60
+    }
+  }
+}
+
+test "am is understood where it can mean only one time" {
+  expect parse(each("8:30 am tomorrow", "um 8:30 am 9.1.2027"), now())
+    == :leave_from(at("2027-01-09 08:30"))
+  expect parse("am 9.1.2027 um 12:30", now()) == :leave_from(at("2027-01-09 12:30"))
+  expect parse("13:00 am 9.1.2027", now()) == :leave_from(at("2027-01-09 13:00"))
+}
+
 test "any date and time can be asked for" (date: Date, clock: ClockTime) {
   expect parse("{date} {clock / 60}:{(clock % 60).zero_pad(2)}", now()) is some(:leave_from(_))
 }
