@@ -19,6 +19,7 @@
 - Spaces and punctuation separate a name's words. A symbol, a "?" or a byte that isn't UTF-8 counts as a slip, since it may be a garbled letter.
 - "Now" is the current minute, so a train that leaves in that minute is still offered.
 - A time alone is today's, even if it has passed. A date alone means from 00:00, or from now if it's today, or by 23:59 for an arrival.
+- Times are on the 24-hour clock. "12:30 am" and "am Morgen" are refused wherever they stand, since they could be misread.
 - An empty line repeats the screen, except that it answers "when?" with now.
 - A date outside the timetable is refused, but its last day's night trains can be found on the morning after, by departure or by arrival.
 - `missed` with no number means a direct journey's train, or the only change. With more changes, the server asks. Boarding a new plan's first train counts as a change.

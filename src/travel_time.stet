@@ -28,13 +28,31 @@ fn read_date(word: Str) -> Date? {
   Date.parse("{year}-{month.pad_start(2, '0')}-{day.pad_start(2, '0')}")
 }
 
+// "am" is skipped as German for "on". But "12:30 am" may be English for 00:30, and "am Morgen" is
+// "in the morning" and not "tomorrow".
+fn has_misleading_am(typed: [Str]) -> Bool {
+  for at in 1..typed.size {
+    match (typed[at - 1], typed[at]) {
+      ("am", "morgen") => return true
+      (word, "am") if swiss_time.parse_clock(word) is some(clock) and clock / 60 == 12 =>
+        return true
+      else => {}
+    }
+  }
+
+  false
+}
+
 // A time alone is today's. A date alone means that whole day, or what's left of today.
 pub fn parse(text: Str, now: Instant) -> Anchor? {
+  folded = text_search.fold(text)
+  typed = folded.words().list()
+  if has_misleading_am(typed) { return none }
+
   today = swiss_time.date_at(now)
   var words = List<Word>()
-  for word in text_search.fold(text).words() { words.push(try read_word(word, today)) }
+  for word in typed { words.push(try read_word(word, today)) }
 
-  // "am" is German here. After a time it would be English, and make 12:30 mean 00:30.
   if words.last() == :filler { return none }
   is_arrival = words.has(:arrive)
   if is_arrival and words.has(:depart) { return none }
