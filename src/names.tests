@@ -81,13 +81,11 @@ fn damaged_names(station: Station, damage: Char) -> Set<Text> {
   damaged
 }
 
-test "a damaged letter never makes one name pass for another" {
+test "a name with a damaged letter is never taken without asking" {
   stations = plan.swiss().stations
   damage = each('\u{fffd}', '?', '^', '¢', '\u{1a}')
   for station in stations {
-    for typed in damaged_names(station, damage) {
-      if look_up(stations, typed) is :found(taken) { expect stations[taken].name == station.name }
-    }
+    for typed in damaged_names(station, damage) { expect look_up(stations, typed) is not :found(_) }
   }
 }
 
