@@ -5,16 +5,25 @@ import settings
 import unix
 
 fn main() {
-  program = Env.get("PROGRAM") else panic("PROGRAM isn't set")
   port = settings.port("PORT") else panic("PORT isn't set")
+  with_server(port, [], () => {
+    check_many_callers(port)
+    check_longest_lines(port)
+    check_whole_year(port)
+  })
+
+  little_memory = exec.EnvVar { name: "STET_MEMORY", value: "64M" }
+  with_server(port, [little_memory], () => check_full_server(port))
+}
+
+fn with_server<E>(port: net.Port, variables: List<exec.EnvVar>, checks: fn() fails E) {
+  program = Env.get("PROGRAM") else panic("PROGRAM isn't set")
   command = exec.any_program(program, ["--listen", "127.0.0.1:{port}"])
-  :started(server) = exec.start(command, exec.Start { output: :pipe, error: :inherit })
-    else panic("the server didn't start")
+  start = exec.Start { output: :pipe, error: :inherit, settings: variables }
+  :started(server) = exec.start(command, start) else panic("the server didn't start")
   if Exec.stream(server, :output)?.next() is none { panic("the server didn't start") }
 
-  check_many_callers(port)
-  check_longest_lines(port)
-  check_whole_year(port)
+  checks()
 
   // On Windows, :term is a kill.
   stopped = exec.stop(server, :term, 10s)
@@ -103,5 +112,23 @@ fn check_whole_year(port: net.Port) {
     }
 
     if seen.size != 8 * 364 { panic("a journey was skipped") }
+  }
+}
+
+// A newcomer is turned away before memory runs out for those who are already talking.
+fn check_full_server(port: net.Port) {
+  var callers = List<Caller>()
+  loop {
+    var caller = Caller { socket: net.connect("127.0.0.1", port) }
+    if caller.reply() == ["421 Überlastet / Surchargé / Sovraccarico / Too busy"] { break }
+    _ = caller.say(["en"])
+    callers.push(caller)
+    if callers.size > 2000 { panic("the server is never full") }
+  }
+
+  if callers.size < 100 { panic("the server is full too soon") }
+  for edit caller in callers {
+    reply = caller.say(["Zermatt", "St. Moritz", "2027-07-01", "1"])
+    if not reply[0].starts_with("211") { panic("no details") }
   }
 }
