@@ -131,4 +131,12 @@ fn check_full_server(port: net.Port) {
     reply = caller.say(["Zermatt", "St. Moritz", "2027-07-01", "1"])
     if not reply[0].starts_with("211") { panic("no details") }
   }
+
+  // Lines that are sent ahead take the most memory, since their replies are held back.
+  for caller in callers { caller.socket.add("1\n".repeat(100).bytes) }
+  for edit caller in callers {
+    for _ in 0..100 {
+      if not caller.reply()[0].starts_with("211") { panic("no details") }
+    }
+  }
 }
