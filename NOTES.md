@@ -14,6 +14,7 @@
 6. I'm never told that there's no connection when there is one, or sent on a journey that another beats.
 
 ## Other rules
+- The server takes about 2,700 callers for each GB of memory. When it's full, it turns newcomers away, or hangs up on a caller who has never spoken.
 - A page has four journeys, numbered from 1, or fewer at either end of the list. Of journeys with the same times, it shows one with the fewest changes.
 - A whole name wins over a longer one, so "Genf" is Genève and not its airport. A misspelled name is always put to the caller, even if only one station is close. It may have one slip for every four letters, and two at most.
 - Spaces and punctuation separate a name's words. A symbol, a "?" or a byte that isn't UTF-8 counts as a slip, since it may be a garbled letter.

@@ -15,6 +15,7 @@ pub const options: listener.Options = listener.Options {
   idle_timeout: 10m,  // The caller is a person, who needs time to read.
   shutdown_timeout: 4s,
   files_per_connection: 0,
+  memory_per_connection: 192 << 10,  // A caller takes about 70 KB, or 170 with full buffers.
   limits: tasks.Limits { cpu: :per_slice(10s), memory: 1 << 20 },
 }
 
