@@ -4,6 +4,10 @@
 - **What does "earlier" show after "later"?** Here both turn a page, so "earlier" goes back to the page that was just left. It could also mean that the list grows at either end.
 - **Which journeys belong in the results?** Here, those that no other journey beats by leaving no earlier and arriving no later. So a slower train is left out even if it needs fewer changes.
 - **How long is the timetable valid?** Here for one timetable year, like a real one. It then needs a new period and new holidays.
+- **Does a traveler who came by no train need the transfer time?** Here yes, after `missed`. So one who misses the 09:06 from Bern to Thun and gets there at 09:30 isn't offered the 09:34, though a new search would list it.
+- **Should the server offer trains that have already left?** Here it does for a time alone that has passed, for `arrive` alone, and for `missed` with no time. It could take the first as tomorrow's, refuse the second, and count the third from now.
+- **Should a few letters pick a station without asking?** Here they do if they fit only one, so "sì" is Sion and "en" is Fribourg-en-Brisgau. A keyword comes first, so "Neu" starts again. The server could ask about any very short name.
+- **What does "arrive by 02:30" mean when the clocks skip that hour?** Here 03:30, so a train that arrives at 03:14 is offered. It could also mean 01:59.
 
 ## Rules that must always hold
 1. Every change leaves me the time that the station requires between those two platforms, also when I replan after missing a train.
