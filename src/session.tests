@@ -76,6 +76,23 @@ test "the last day's night train can be found on the morning after the timetable
   expect caller.say("back|arrive 2027-12-12 {deadline}").lines[4].starts_with(last)
 }
 
+test "late in the evening, a time alone gives the coming trains" {
+  var caller = Caller("en|Bern|Zürich HB")
+  caller.now = "2027-03-05 23:31"
+  expect caller.offers("00:15")[0] == "Sat 2027-03-06 01:42 → 02:53"
+  expect caller.offers("back|today 00:15")[0] == "Fri 2027-03-05 05:42 → 07:33"
+  expect caller.offers("back|arrive 09:00")[3] == "Sat 2027-03-06 07:31 → 08:27"
+  expect caller.offers("back|22:31")[0] == "Fri 2027-03-05 22:31 → 23:27"
+  expect caller.offers("back|22:30")[0] == "Sat 2027-03-06 22:31 → 23:27"
+}
+
+test "an arrival with neither a day nor a time is refused, and the server still asks when" {
+  var caller = Caller("en|Bern|Zürich HB")
+  caller.now = "2027-03-05 23:31"
+  expect caller.say(each("arrive", "arrive now", "ankunft jetzt")).status.code == 500
+  expect caller.say("language en").status == :which_time
+}
+
 test "new starts again in the same language" {
   var caller = Caller("de|Bern|Thun|jetzt")
   expect caller.say("nouveau").encode() == "310 Von wo reisen Sie ab?\r\n"
