@@ -26,6 +26,46 @@ test "a date alone covers what's left of that day" {
   expect parse("arrivo domani", now()) == :arrive_by(at("2027-01-09 23:59"))
 }
 
+fn written(clock: ClockTime) -> Text { "{clock / 60}:{(clock % 60).zero_pad(2)}" }
+
+test "a time alone is never long past, nor a day ahead" (shown: ClockTime, clock: ClockTime) {
+  asked_at = at("2027-03-05 {written(shown)}")
+  meant = (try parse("{each("", "arrive")} {written(clock)}", asked_at)).time()
+  expect asked_at - 60 <= meant < asked_at + 24 * 60
+}
+
+test "the clock face decides the day of a time alone, and a named day is taken as given" (
+  drawn: ClockTime,
+) {
+  (today, tomorrow) = each(
+    ("2026-12-31", "2027-01-01"),
+    ("2027-03-27", "2027-03-28"),
+    ("2027-03-28", "2027-03-29"),
+    ("2027-10-30", "2027-10-31"),
+    ("2027-10-31", "2027-11-01"),
+  )
+  for asked_at in at("{today} 00:00") + drawn % 60..at("{tomorrow} 00:00") by 60 {
+    shown = try swiss_time.parse_clock(swiss_time.clock_text(asked_at)[..5])
+    for clock in [drawn, shown - 61, shown - 60].filter_map(minutes => ClockTime.of(minutes)) {
+      day = if clock + 60 >= shown { today } else { tomorrow }
+      for text in [written(clock), "arrive {written(clock)}"] {
+        expect parse(text, asked_at) == try parse("{text} {day}", now())
+        expect parse("{text} today", asked_at) == try parse("{text} {today}", now())
+      }
+    }
+  }
+}
+
+test "an arrival needs a day or a clock time, in any language" {
+  for arrive in "an Ankunft bis arrivée arrivo arrive by".words() {
+    for rest in ["", "jetzt", "maintenant", "adesso", "ora", "now", "by now", "at now"] {
+      expect parse("{arrive} {rest}", now()) is none and parse("{rest} {arrive}", now()) is none
+    }
+
+    expect parse("{arrive} today", now()) == :arrive_by(at("2027-01-08 23:59"))
+  }
+}
+
 test "each word for a day, a departure or an arrival has its meaning" {
   meanings: List<(Text, Text, Anchor)> = [
     ("jetzt maintenant adesso ora now", "", :leave_from(now())),
@@ -83,5 +123,5 @@ test "am is understood where it can mean only one time" {
 }
 
 test "any date and time can be asked for" (date: Date, clock: ClockTime) {
-  expect parse("{date} {clock / 60}:{(clock % 60).zero_pad(2)}", now()) is some(:leave_from(_))
+  expect parse("{date} {written(clock)}", now()) is some(:leave_from(_))
 }
