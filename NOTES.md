@@ -5,7 +5,6 @@
 - **Which journeys belong in the results?** Here, those that no other journey beats by leaving no earlier and arriving no later. So a slower train is left out even if it needs fewer changes.
 - **How long is the timetable valid?** Here for one timetable year, like a real one. It then needs a new period and new holidays.
 - **Does a traveler who came by no train need the transfer time?** Here yes, after `missed`. So one who misses the 09:06 from Bern to Thun and gets there at 09:30 isn't offered the 09:34, though a new search would list it.
-- **Should the server offer trains that have already left?** Here it does for a time alone that has passed, for `arrive` alone, and for `missed` with no time. It could take the first as tomorrow's, refuse the second, and count the third from now.
 - **Should a few letters pick a station without asking?** Here they do if they fit only one, so "sì" is Sion and "en" is Fribourg-en-Brisgau. A keyword comes first, so "Neu" starts again. The server could ask about any very short name.
 - **What does "arrive by 02:30" mean when the clocks skip that hour?** Here 03:30, so a train that arrives at 03:14 is offered. It could also mean 01:59.
 
@@ -23,7 +22,7 @@
 - A whole name wins over a longer one, so "Genf" is Genève and not its airport. A misspelled name is always put to the caller, even if only one station is close. It may have one slip for every four letters, and two at most.
 - Spaces and punctuation separate a name's words. A symbol, a "?" or a byte that isn't UTF-8 counts as a slip, since it may be a garbled letter.
 - "Now" is the current minute, so a train that leaves in that minute is still offered.
-- A time alone is today's, even if it has passed. A date alone means from 00:00, or from now if it's today, or by 23:59 for an arrival.
+- A date alone means from 00:00, or from now if it's today, or by 23:59 for an arrival.
 - Times are on the 24-hour clock. "12:30 am" and "am Morgen" are refused wherever they stand, since they could be misread.
 - An empty line repeats the screen, except that it answers "when?" with now.
 - A date outside the timetable is refused, but its last day's night trains can be found on the morning after, by departure or by arrival.

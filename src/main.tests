@@ -46,7 +46,7 @@ test "today begins at midnight in Switzerland, in summer too" with scenarios {
   )
   with_server(() => {
     scenarios.move_clock(later)
-    expect send("a", "en\nBern\nThun\n10:00\n").contains("210-1  {day}  10:06 →")
+    expect send("a", "en\nBern\nThun\ntoday 10:00\n").contains("210-1  {day}  10:06 →")
   })
 }
 

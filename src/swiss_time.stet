@@ -36,6 +36,8 @@ pub fn instant_at(date: Date, clock: ClockTime) -> Instant { occurrences(date, c
 
 pub fn date_at(instant: Int) -> Date { local(instant).date }
 
+pub fn clock_at(instant: Int) -> ClockTime { local(instant).time.ms_since_midnight() / 60_000 }
+
 // Reads 08:05, 8:05, 8h05 or 8h.
 pub fn parse_clock(text: Str) -> ClockTime? {
   (hours, minutes) = match (text.cut(':'), text.cut('h')) {

@@ -43,7 +43,8 @@ fn has_misleading_am(typed: [Str]) -> Bool {
   false
 }
 
-// A time alone is today's. A date alone means that whole day, or what's left of today.
+// A time alone is today's, or tomorrow's if the clocks are over an hour past it. A date alone means
+// that whole day, or what's left of today.
 pub fn parse(text: Str, now: Instant) -> Anchor? {
   folded = text_search.fold(text)
   typed = folded.words().list()
@@ -58,7 +59,9 @@ pub fn parse(text: Str, now: Instant) -> Anchor? {
   if is_arrival and words.has(:depart) { return none }
 
   instant = match words.filter(word => word is :now | :date(_) | :clock(_)) {
-    [] | [:now] => now
+    [] | [:now] if not is_arrival => now
+    [:clock(clock)] if clock < swiss_time.clock_at(now) - 60 =>
+      swiss_time.instant_at(try today.plus_days(1), clock)
     [:clock(clock)] => swiss_time.instant_at(today, clock)
     [:date(date), :clock(clock)] | [:clock(clock), :date(date)] =>
       swiss_time.instant_at(date, clock)
