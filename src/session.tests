@@ -157,6 +157,17 @@ test "a wait is real time on the nights when the clocks change" {
   expect autumn[6].contains("02:40+1 CEST") and autumn[7].contains("02:10+1 CET")
 }
 
+test "a deadline in the hour that the clocks skip isn't overrun" {
+  var caller = Caller("en|Genève|Olten")
+  expect caller.offers("arrive 28.3.2027 02:30") == [
+    "Sat 2027-03-27 19:07 → 22:00",
+    "Sat 2027-03-27 19:41 → 22:32",
+    "Sat 2027-03-27 20:07 → 23:00",
+    "Sat 2027-03-27 20:41 → 00:25+1",
+  ]
+  expect caller.offers("back|arrive 28.3.2027 03:14")[3] == "Sat 2027-03-27 23:35 → 03:14+1"
+}
+
 test "changing the language keeps the page and the open journey" {
   steps = each(
     "Basel",
