@@ -28,6 +28,11 @@ test "a date alone covers what's left of that day" {
 
 fn written(clock: ClockTime) -> Text { "{clock / 60}:{(clock % 60).zero_pad(2)}" }
 
+fn shown_at(instant: Int) -> (Date, Int) {
+  clock = swiss_time.parse_clock(swiss_time.clock_text(instant)[..5]) else panic("not a time")
+  (swiss_time.date_at(instant), clock)
+}
+
 test "a time alone is never long past, nor a day ahead" (shown: ClockTime, clock: ClockTime) {
   asked_at = at("2027-03-05 {written(shown)}")
   meant = (try parse("{each("", "arrive")} {written(clock)}", asked_at)).time()
@@ -45,7 +50,7 @@ test "the clock face decides the day of a time alone, and a named day is taken a
     ("2027-10-31", "2027-11-01"),
   )
   for asked_at in at("{today} 00:00") + drawn % 60..at("{tomorrow} 00:00") by 60 {
-    shown = try swiss_time.parse_clock(swiss_time.clock_text(asked_at)[..5])
+    (_, shown) = shown_at(asked_at)
     for clock in [drawn, shown - 61, shown - 60].filter_map(minutes => ClockTime.of(minutes)) {
       day = if clock + 60 >= shown { today } else { tomorrow }
       for text in [written(clock), "arrive {written(clock)}"] {
@@ -64,6 +69,19 @@ test "an arrival needs a day or a clock time, in any language" {
 
     expect parse("{arrive} today", now()) == :arrive_by(at("2027-01-08 23:59"))
   }
+}
+
+test "a deadline is the last minute before the clocks first pass the time that was asked for" {
+  day = each("2027-01-08", "2027-03-28", "2027-07-08", "2027-10-31")
+  var deadline = at("{day} 00:00")
+  for clock in 0..24 * 60 {
+    while shown_at(deadline + 1) <= (fixtures.date(day), clock) { deadline += 1 }
+    expect parse("arrive {day} {written(clock)}", now()) == :arrive_by(deadline)
+  }
+}
+
+test "a departure in the hour that the clocks skip is an hour later" {
+  expect parse("28.3.2027 02:30", now()) == :leave_from(at("2027-03-28 03:30"))
 }
 
 test "each word for a day, a departure or an arrival has its meaning" {
