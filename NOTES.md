@@ -6,7 +6,6 @@
 - **How long is the timetable valid?** Here for one timetable year, like a real one. It then needs a new period and new holidays.
 - **Does a traveler who came by no train need the transfer time?** Here yes, after `missed`. So one who misses the 09:06 from Bern to Thun and gets there at 09:30 isn't offered the 09:34, though a new search would list it.
 - **Should a few letters pick a station without asking?** Here they do if they fit only one, so "sì" is Sion and "en" is Fribourg-en-Brisgau. A keyword comes first, so "Neu" starts again. The server could ask about any very short name.
-- **What does "arrive by 02:30" mean when the clocks skip that hour?** Here 03:30, so a train that arrives at 03:14 is offered. It could also mean 01:59.
 
 ## Rules that must always hold
 1. Every change leaves me the time that the station requires between those two platforms, also when I replan after missing a train.
@@ -15,6 +14,7 @@
 4. Changing the language keeps my results and my place in them.
 5. The server never guesses between stations: if a name could mean several, it asks me.
 6. I'm never told that there's no connection when there is one, or sent on a journey that another beats.
+7. The first page of a search by arrival never shows an arrival later than the day and time that I asked for.
 
 ## Other rules
 - The server takes about 2,700 callers for each GB of memory. When it's full, it turns newcomers away, or hangs up on a caller who has never spoken.
@@ -30,4 +30,4 @@
 - `missed` with no time assumes that the traveler arrived just as that train left. A time that they give is read as from an hour before they were due to about 23 hours after. For the first train of a new plan, they were due at the arrival that this plan assumed. If they were due over 11 hours before the train left, it's read as within 12 hours of the train instead.
 - While the server asks which train was missed, it keeps the last arrival time that was given.
 - A new plan replaces the results. It has only trains that leave after the missed one, however far back the traveler pages. `back` from its list asks for a time from that station, and forgets the missed train.
-- When the clocks change, a train under way keeps its running times. A start or a requested time in the skipped hour moves an hour later, and in the repeated hour it means the first. The time in `missed` means the second, if the first is before the traveler was due. Times in that hour are shown with CEST or CET.
+- When the clocks change, a train under way keeps its running times. In the skipped hour, a search's arrival deadline means by 01:59, while a train's start, a departure time or the time in `missed` moves an hour later. In the repeated hour, a time means the first. The time in `missed` means the second, if the first is before the traveler was due. Times in that hour are shown with CEST or CET.

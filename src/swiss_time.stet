@@ -20,19 +20,31 @@ pub fn instant_of(moment: Moment) -> Instant {
 
 fn local(instant: Int) -> zone.LocalTime { zurich.to_local(Moment.from_ms(instant * 60_000)) }
 
+fn resolve(date: Date, clock: ClockTime) -> zone.LocalResult {
+  wall = zone.LocalTime { date, time: time.TimeOfDay.from_ms_since_midnight(clock * 60_000) }
+  zurich.to_moment(wall)
+}
+
 // Returns the instants at which the clocks show this time, in order. There are two when they go
 // back. A time that they skip is taken as if they hadn't changed yet, so 02:30 becomes 03:30.
 pub fn occurrences(date: Date, clock: ClockTime) -> List<Instant> {
   claim result.size > 0
 
-  wall = zone.LocalTime { date, time: time.TimeOfDay.from_ms_since_midnight(clock * 60_000) }
-  match zurich.to_moment(wall) {
+  match resolve(date, clock) {
     :unique(moment) | :skipped(_, moment) => [instant_of(moment)]
     :ambiguous(first, second) => [instant_of(first), instant_of(second)]
   }
 }
 
 pub fn instant_at(date: Date, clock: ClockTime) -> Instant { occurrences(date, clock)[0] }
+
+// Like `instant_at`, but a time that the clocks skip becomes the last minute before they do, so
+// 02:30 becomes 01:59.
+pub fn deadline_at(date: Date, clock: ClockTime) -> Instant {
+  :skipped(before_jump, _) = resolve(date, clock) else return instant_at(date, clock)
+  jump = zurich.next_change(before_jump) else panic("the clocks skip a time only when they change")
+  instant_of(jump) - 1
+}
 
 pub fn date_at(instant: Int) -> Date { local(instant).date }
 

@@ -58,17 +58,17 @@ pub fn parse(text: Str, now: Instant) -> Anchor? {
   is_arrival = words.has(:arrive)
   if is_arrival and words.has(:depart) { return none }
 
-  instant = match words.filter(word => word is :now | :date(_) | :clock(_)) {
-    [] | [:now] if not is_arrival => now
-    [:clock(clock)] if clock < swiss_time.clock_at(now) - 60 =>
-      swiss_time.instant_at(try today.plus_days(1), clock)
-    [:clock(clock)] => swiss_time.instant_at(today, clock)
-    [:date(date), :clock(clock)] | [:clock(clock), :date(date)] =>
-      swiss_time.instant_at(date, clock)
-    [:date(date)] if is_arrival => swiss_time.instant_at(date, 23 * 60 + 59)
-    [:date(date)] => if date == today { now } else { swiss_time.instant_at(date, 0) }
+  (day, time_of_day) = match words.filter(word => word is :now | :date(_) | :clock(_)) {
+    [] | [:now] if not is_arrival => return :leave_from(now)
+    [:clock(clock)] if clock < swiss_time.clock_at(now) - 60 => (try today.plus_days(1), clock)
+    [:clock(clock)] => (today, clock)
+    [:date(date), :clock(clock)] | [:clock(clock), :date(date)] => (date, clock)
+    [:date(date)] if is_arrival => (date, 23 * 60 + 59)
+    [:date(date)] if date == today => return :leave_from(now)
+    [:date(date)] => (date, 0)
     else => return none
   }
 
-  if is_arrival { :arrive_by(instant) } else { :leave_from(instant) }
+  if is_arrival { return :arrive_by(swiss_time.deadline_at(day, time_of_day)) }
+  :leave_from(swiss_time.instant_at(day, time_of_day))
 }

@@ -71,11 +71,12 @@ test "an arrival needs a day or a clock time, in any language" {
   }
 }
 
-test "a deadline is the last minute before the clocks first pass the time that was asked for" {
+test "a deadline is when the clocks first show that time, or the minute before they skip it" {
   day = each("2027-01-08", "2027-03-28", "2027-07-08", "2027-10-31")
   var deadline = at("{day} 00:00")
   for clock in 0..24 * 60 {
-    while shown_at(deadline + 1) <= (fixtures.date(day), clock) { deadline += 1 }
+    asked: (Date, Int) = (fixtures.date(day), clock)
+    while shown_at(deadline) < asked and shown_at(deadline + 1) <= asked { deadline += 1 }
     expect parse("arrive {day} {written(clock)}", now()) == :arrive_by(deadline)
   }
 }
@@ -142,4 +143,5 @@ test "am is understood where it can mean only one time" {
 
 test "any date and time can be asked for" (date: Date, clock: ClockTime) {
   expect parse("{date} {written(clock)}", now()) is some(:leave_from(_))
+  expect parse("arrive {date} {written(clock)}", now()) is some(:arrive_by(_))
 }
