@@ -27,6 +27,27 @@ test "a number picks the station that was listed with it, also after a change of
   }
 }
 
+test "an Italian yes isn't taken for Sion" {
+  var caller = Caller("it")
+  question = "320 Quale stazione intende? (numero o nome)\r\n"
+  expect caller.say("Lugno").encode() == "320-1  Lugano\r\n{question}"
+  expect caller.say("sì").encode() == "320-1  Sion\r\n{question}"
+  expect caller.say("1").encode() == "311-Sion → …\r\n311 Dove va?\r\n"
+}
+
+test "it takes three letters to pick a station, and a keyword comes first" {
+  (answer, beginning) = each(
+    ("HB", "320-1  Zürich HB\r\n320 "),
+    ("s g", "320-1  St. Gallen\r\n320 "),
+    ("sio", "311-Sitten → …"),
+    ("Zug", "311-Zug → …"),
+    ("x", "500-"),
+    ("Neu", "310 "),
+  )
+  var caller = Caller("de")
+  expect caller.say(answer).encode().starts_with(beginning)
+}
+
 test "a bad answer leaves the question open" {
   (before, answer, code) = each(
     ("en", "Paris", 500),
