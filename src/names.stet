@@ -23,6 +23,8 @@ pub fn plain_words(text: Str) -> List<Text> {
     .map(word => copy word)
 }
 
+fn letter_count(words: [Text]) -> Int { words.join("").char_list().count(unicode.is_letter) }
+
 // All of one station's names, each as its plain words.
 data Spellings { names: List<List<Text>> }
 
@@ -59,13 +61,17 @@ spec fn means_only(known: [Spellings], typed: [Text], id: Int) -> Bool {
   }
 }
 
-// A station is taken without asking just when the words could mean no other. Otherwise, the
-// traveler is offered each station that they could mean.
+spec fn is_clear(known: [Spellings], typed: [Text], id: Int) -> Bool {
+  letter_count(typed) >= 3 and means_only(known, typed, id)
+}
+
+// A station is taken without asking just when the words have three letters or more, and could mean
+// no other. Otherwise, the traveler is offered each station that they could mean.
 spec fn never_guesses(known: [Spellings], typed: [Text], lookup: Lookup) -> Bool {
   match lookup {
-    :found(id) => means_only(known, typed, id)
+    :found(id) => is_clear(known, typed, id)
     :unsure(choices) => choices.size > 0 and every id in 0..known.size {
-      not means_only(known, typed, id) and (if could_mean(known, typed, id) { choices.has(id) })
+      not is_clear(known, typed, id) and (if could_mean(known, typed, id) { choices.has(id) })
     }
     :unknown => every id in 0..known.size { not could_mean(known, typed, id) }
   }

@@ -30,6 +30,31 @@ test "a name that fits several stations is put to the traveler" {
   expect outcome(stations, "Freiburg") == "Freiburg (Breisgau)? Fribourg/Freiburg?"
 }
 
+test "one or two letters never pick a station, however they're spaced or spelled" {
+  known = plan.swiss().stations.map(spellings)
+  letters = "a b c d e f g h i j k l m n o p q r s t u v w x y z ae oe ue È i\u{300}".words().list()
+  between = each("", " ", ". - ")
+  for first in letters {
+    for second in letters + [""] {
+      expect look_up_words(known, plain_words("{first}{between}{second}!")) is not :found(_)
+    }
+  }
+}
+
+test "one or two letters offer the stations that they fit, even as a whole name" {
+  stations = ["Au", "Aarau", "Oerlikon", "Terminal 2"].map(name => Station { name, change: 0 })
+  expect outcome(stations, "Au") == "Au?"
+  expect outcome(stations, "A") == "Au? Aarau?"
+  expect outcome(stations, each("Oer", "Ör")) == "Oerlikon?"
+  expect outcome(stations, "Oerl") == "Oerlikon"
+  expect outcome(stations, "te 2") == "Terminal 2?"
+  expect outcome(stations, "ja") == "unknown"
+}
+
+test "the letters of all the words count together" {
+  expect outcome(plan.swiss().stations, "Z. HB") == "Zürich HB"
+}
+
 test "a misspelling is only ever a suggestion" {
   stations = plan.swiss().stations
   expect outcome(stations, "Lausane") == "Lausanne?"
