@@ -5,7 +5,6 @@
 - **Which journeys belong in the results?** Here, those that no other journey beats by leaving no earlier and arriving no later. So a slower train is left out even if it needs fewer changes.
 - **How long is the timetable valid?** Here for one timetable year, like a real one. It then needs a new period and new holidays.
 - **Does a traveler who came by no train need the transfer time?** Here yes, after `missed`. So one who misses the 09:06 from Bern to Thun and gets there at 09:30 isn't offered the 09:34, though a new search would list it.
-- **Should a few letters pick a station without asking?** Here they do if they fit only one, so "sì" is Sion and "en" is Fribourg-en-Brisgau. A keyword comes first, so "Neu" starts again. The server could ask about any very short name.
 
 ## Rules that must always hold
 1. Every change leaves me the time that the station requires between those two platforms, also when I replan after missing a train.
@@ -20,6 +19,7 @@
 - The server takes about 2,700 callers for each GB of memory. When it's full, it turns newcomers away, or hangs up on a caller who has never spoken.
 - A page has four journeys, numbered from 1, or fewer at either end of the list. Of journeys with the same times, it shows one with the fewest changes.
 - A whole name wins over a longer one, so "Genf" is Genève and not its airport. A misspelled name is always put to the caller, even if only one station is close. It may have one slip for every four letters, and two at most.
+- Text with fewer than three letters in all never picks a station. Those that it fits are offered, even if there's only one. Letters count as names are compared, so "ue" is one, and spaces, punctuation and digits don't count. A keyword comes before a name, so "Neu" starts again.
 - Spaces and punctuation separate a name's words. A symbol, a "?" or a byte that isn't UTF-8 counts as a slip, since it may be a garbled letter.
 - "Now" is the current minute, so a train that leaves in that minute is still offered.
 - A date alone means from 00:00, or from now if it's today, or by 23:59 for an arrival.

@@ -97,7 +97,9 @@ fn look_up_words(known: [Spellings], typed: [Text]) -> Lookup {
 
   // From here on, `matches` has just the stations that the words could mean.
   prove every id in 0..known.size { matches.has(id) == could_mean(known, typed, id) }
-  if matches is [only] { return :found(only) }
+
+  // A word as short as "sì" may not be meant as a station at all.
+  if matches is [only] and letter_count(typed) >= 3 { return :found(only) }
   prove if matches.size > 1 {
     matches[0] != matches[1]
       and could_mean(known, typed, matches[0])
