@@ -219,6 +219,42 @@ test "a missed change is replanned from its station" {
   expect caller.say("later|earlier") == replanned
 }
 
+test "a traveler who came by no train needs no transfer time, however often they miss one" {
+  var caller = Caller("en|Bern|Thun|3.3.2027 09:00|1")
+  expect caller.offers("missed 09:30") == [
+    "Wed 2027-03-03 09:34 → 09:52",
+    "Wed 2027-03-03 10:06 → 10:24",
+    "Wed 2027-03-03 10:34 → 10:52",
+    "Wed 2027-03-03 11:06 → 11:24",
+  ]
+  expect caller.say("").lines[1] == "Replanned from your arrival: Bern, Wed 2027-03-03 09:30"
+  expect caller.say("earlier").status.code == 450
+
+  (clock, first) = each(("10:06", "10:06"), ("10:07", "10:34"), ("09:34", "10:06"), ("", "10:06"))
+  expect caller.offers("1|missed {clock}")[0].starts_with("Wed 2027-03-03 {first}")
+}
+
+test "a traveler who came by train keeps the transfer time, however often they miss one" {
+  var caller = Caller("en|Genève|Chur|3.3.2027 09:00")
+  expect caller.say("1").lines[4].ends_with("including 10 min for the transfer")
+
+  var sooner = copy caller
+  expect sooner.offers("missed 2 13:28")[0].starts_with("Wed 2027-03-03 13:38")
+  expect caller.offers("missed 2 13:29")[0].starts_with("Wed 2027-03-03 14:38")
+  expect caller.offers("1|missed 15:30")[0].starts_with("Wed 2027-03-03 16:38")
+}
+
+test "after a missed first train too, the server asks which of a new plan's two was missed" {
+  var caller = Caller("en|Genève|Chur|3.3.2027 09:00|1|missed 1|1")
+  asked = caller.say("missed")
+  expect asked.status == :which_train and asked.lines.size == 3
+}
+
+test "after a missed first train too, a time is read from the arrival that the plan assumed" {
+  var caller = Caller("en|Bern|Thun|3.3.2027 09:00|1|missed 09:30")
+  expect caller.say("4|missed 09:45").lines[1].ends_with("Bern, Wed 2027-03-03 09:45")
+}
+
 test "with several changes, the server asks which train was missed, and remembers the time" {
   var caller = Caller("en|Bern|St. Moritz|arrive 14:00|4")
   expect caller.say("missed 12:55").lines == [
