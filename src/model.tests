@@ -93,20 +93,25 @@ fn Railway.rides(self) -> List<Ride> {
   rides.sorted_by(ride => ride.departure)
 }
 
-fn Railway.connects(self, off: Ride, onto: Ride) -> Bool {
-  station = @stations[off.to.station]
-  needed = station.change + (if off.to.index == onto.from.index { 0 } else { station.walk })
-  off.to.station == onto.from.station and off.arrival + needed <= onto.departure
+fn Railway.connects(self, hall: Hall, arrival: Int, onto: Ride) -> Bool {
+  station = @stations[hall.station]
+  needed = station.change + (if hall.index == onto.from.index { 0 } else { station.walk })
+  hall.station == onto.from.station and arrival + needed <= onto.departure
 }
 
+// When the traveler gets to the origin, and the hall that a train brings them to, if one does.
+pub data Start { time: Int = 0, hall: Hall? = none }
+
 // Lists every pair of a first and a last ride that connect, with the fewest trains that it takes.
-pub fn Railway.journeys(self, origin: Int, destination: Int) -> List<Outline> {
+pub fn Railway.journeys(self, origin: Int, destination: Int, start: Start = Start {}) -> List<Outline> {
   rides = @rides()
   var found = List<Outline>()
-  for first in rides.filter(ride => ride.from.station == origin) {
+  for first in rides.filter(ride => ride.from.station == origin and ride.departure >= start.time) {
+    if start.hall is some(hall) and not @connects(hall, start.time, first) { continue }
+
     var taken: List<(Ride, Int)> = [(first, 1)]
     for ride in rides {
-      before = taken.filter(((off, _)) => @connects(off, ride)).map(((_, trains)) => trains)
+      before = taken.filter(((off, _)) => @connects(off.to, off.arrival, ride)).map(((_, trains)) => trains)
       if before.min() is some(trains) { taken.push((ride, trains + 1)) }
     }
 
@@ -126,7 +131,7 @@ fn Outline.beats(self, other: Outline) -> Bool {
 }
 
 // Lists the journeys that no other beats, in order.
-pub fn Railway.best_journeys(self, origin: Int, destination: Int) -> List<Outline> {
-  all = Set.of(@journeys(origin, destination)).keys()
+pub fn Railway.best_journeys(self, origin: Int, destination: Int, start: Start = Start {}) -> List<Outline> {
+  all = Set.of(@journeys(origin, destination, start)).keys()
   all.filter(one => not all.any(other => other.beats(one))).sorted_by(one => one.departure)
 }
