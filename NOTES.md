@@ -4,16 +4,16 @@
 - **What does "earlier" show after "later"?** Here both turn a page, so "earlier" goes back to the page that was just left. It could also mean that the list grows at either end.
 - **Which journeys belong in the results?** Here, those that no other journey beats by leaving no earlier and arriving no later. So a slower train is left out even if it needs fewer changes.
 - **How long is the timetable valid?** Here for one timetable year, like a real one. It then needs a new period and new holidays.
-- **Does a traveler who came by no train need the transfer time?** Here yes, after `missed`. So one who misses the 09:06 from Bern to Thun and gets there at 09:30 isn't offered the 09:34, though a new search would list it.
 
 ## Rules that must always hold
-1. Every change leaves me the time that the station requires between those two platforms, also when I replan after missing a train.
+1. Whenever I get off one train and board another, I have the time that the station requires between those two platforms, also after one miss or several in a row.
 2. I'm only offered trains that run. One that runs past midnight follows the calendar of the day it started.
 3. Paging later and then earlier never skips a journey, and never lists one on two pages.
 4. Changing the language keeps my results and my place in them.
 5. The server never guesses between stations: if a name could mean several, it asks me.
 6. I'm never told that there's no connection when there is one, or sent on a journey that another beats.
 7. The first page of a search by arrival never shows an arrival later than the day and time that I asked for.
+8. If I came by no train, a new plan hides no journey that a search from my arrival would list after the missed train.
 
 ## Other rules
 - The server takes about 2,700 callers for each GB of memory. When it's full, it turns newcomers away, or hangs up on a caller who has never spoken.
@@ -26,8 +26,9 @@
 - Times are on the 24-hour clock. "12:30 am" and "am Morgen" are refused wherever they stand, since they could be misread.
 - An empty line repeats the screen, except that it answers "when?" with now.
 - A date outside the timetable is refused, but its last day's night trains can be found on the morning after, by departure or by arrival.
-- `missed` with no number means a direct journey's train, or the only change. With more changes, the server asks. Boarding a new plan's first train counts as a change.
+- `missed` with no number means a direct journey's train, or the only change. With more changes, the server asks. For this, boarding a new plan's first train counts as a change, even if the traveler came by no train.
 - `missed` with no time assumes that the traveler arrived just as that train left. A time that they give is read as from an hour before they were due to about 23 hours after. For the first train of a new plan, they were due at the arrival that this plan assumed. If they were due over 11 hours before the train left, it's read as within 12 hours of the train instead.
+- A traveler who misses the first train of an ordinary search came by no train, and still did if they miss each new plan's first train too. Boarding then takes no transfer time or walk, so a train that leaves in the minute of their arrival is offered. One whom a train brought has the full transfer time, however many trains they miss there.
 - While the server asks which train was missed, it keeps the last arrival time that was given.
 - A new plan replaces the results. It has only trains that leave after the missed one, however far back the traveler pages. `back` from its list asks for a time from that station, and forgets the missed train.
 - When the clocks change, a train under way keeps its running times. In the skipped hour, a search's arrival deadline means by 01:59, while a train's start, a departure time or the time in `missed` moves an hour later. In the repeated hour, a time means the first. The time in `missed` means the second, if the first is before the traveler was due. Times in that hour are shown with CEST or CET.

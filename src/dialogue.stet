@@ -161,8 +161,8 @@ fn after_miss(timetable: Timetable, results: Results, journey: Journey, miss: Mi
     }
   }
 
-  // With no number, the caller means a direct journey's train, or the only change. A new plan
-  // begins with a change.
+  // With no number, the caller means a direct journey's train, or the only change. Boarding a new
+  // plan's first train counts as one here, even if they came by no train.
   trains = journey.legs.size
   changes = if results.query.route.after is none { trains - 1 } else { trains }
   if miss.train is none and changes > 1 {

@@ -46,17 +46,27 @@ pub spec fn is_possible(timetable: Timetable, journey: Journey) -> Bool {
     }
 }
 
-// `after` is set if the traveler comes to the origin by train, so that boarding there is a change
-// too.
-pub data Route { origin: StationId, destination: StationId, after: Arrival? = none }
-  where if after is some(off) { off.hall.station == origin } else { true }
+// When a traveler gets to the station where they missed a train. `hall` is where they got off the
+// train that brought them, and none if they came by no train.
+pub data LateArrival { time: Int, hall: Hall? }
+
+// `after` is set in a new plan, which follows a missed train.
+pub data Route { origin: StationId, destination: StationId, after: LateArrival? = none }
+  where if after?.hall is some(hall) { hall.station == origin } else { true }
+
+// If a train brings the traveler to the origin, boarding there is a change too.
+pub fn Route.alighting(self) -> Arrival? {
+  late = try @after
+  Arrival { hall: try late.hall, time: late.time }
+}
 
 // A traveler who is at the route's origin from `start` on can make this journey, wherever it ends.
 pub spec fn sets_out(timetable: Timetable, route: Route, start: Int, journey: Journey) -> Bool {
   is_possible(timetable, journey)
     and journey.origin() == route.origin
     and journey.departure() >= start
-    and (if route.after is some(off) { allows_change(timetable, off, journey.legs[0]) })
+    and (if route.after is some(late) { journey.departure() >= late.time })
+    and (if route.alighting() is some(off) { allows_change(timetable, off, journey.legs[0]) })
 }
 
 pub spec fn can_take(timetable: Timetable, route: Route, start: Int, journey: Journey) -> Bool {

@@ -103,7 +103,12 @@ fn Railway.connects(self, hall: Hall, arrival: Int, onto: Ride) -> Bool {
 pub data Start { time: Int = 0, hall: Hall? = none }
 
 // Lists every pair of a first and a last ride that connect, with the fewest trains that it takes.
-pub fn Railway.journeys(self, origin: Int, destination: Int, start: Start = Start {}) -> List<Outline> {
+pub fn Railway.journeys(
+  self,
+  origin: Int,
+  destination: Int,
+  start: Start = Start {},
+) -> List<Outline> {
   rides = @rides()
   var found = List<Outline>()
   for first in rides.filter(ride => ride.from.station == origin and ride.departure >= start.time) {
@@ -111,7 +116,9 @@ pub fn Railway.journeys(self, origin: Int, destination: Int, start: Start = Star
 
     var taken: List<(Ride, Int)> = [(first, 1)]
     for ride in rides {
-      before = taken.filter(((off, _)) => @connects(off.to, off.arrival, ride)).map(((_, trains)) => trains)
+      before = taken
+        .filter(((off, _)) => @connects(off.to, off.arrival, ride))
+        .map(((_, trains)) => trains)
       if before.min() is some(trains) { taken.push((ride, trains + 1)) }
     }
 
@@ -131,7 +138,12 @@ fn Outline.beats(self, other: Outline) -> Bool {
 }
 
 // Lists the journeys that no other beats, in order.
-pub fn Railway.best_journeys(self, origin: Int, destination: Int, start: Start = Start {}) -> List<Outline> {
+pub fn Railway.best_journeys(
+  self,
+  origin: Int,
+  destination: Int,
+  start: Start = Start {},
+) -> List<Outline> {
   all = Set.of(@journeys(origin, destination, start)).keys()
   all.filter(one => not all.any(other => other.beats(one))).sorted_by(one => one.departure)
 }

@@ -1,16 +1,17 @@
 // Plans the rest of a journey after one of its trains was missed.
 import time { Date }
-import ./journey { Arrival, Journey, Route }
+import ./journey { Journey, LateArrival, Route }
 import ./listing { Query }
 import ./swiss_time { ClockTime }
+import ./timetable { Hall }
 
 // The clocks show `clock` at `instant`, and a traveler who was due at `due` isn't an hour early.
 pub spec fn is_told(instant: Int, clock: ClockTime, due: Int) -> Bool {
   instant > due - 60 and any day: Date { swiss_time.occurrences(day, clock).has(instant) }
 }
 
-// The query starts where the traveler is stranded, with a change, and has every train that leaves
-// after the missed one.
+// The query starts where the traveler is stranded, and has every train that leaves after the missed
+// one.
 pub spec fn goes_on_from(
   query: Query,
   route: Route,
@@ -23,13 +24,13 @@ pub spec fn goes_on_from(
   leg = journey.legs[missed]
 
   // The change is from the train before, or the one that was late for an earlier plan. A traveler
-  // who came by no train is at the missed one's platform.
-  (hall, due) = if missed > 0 {
+  // who came by no train has no change to make.
+  (hall, due): (Hall?, Int) = if missed > 0 {
     (journey.legs[missed - 1].to.platform.hall, journey.legs[missed - 1].arrival())
   } else if route.after is some(late) {
     (late.hall, late.time)
   } else {
-    (leg.from.platform.hall, leg.departure())
+    (none, leg.departure())
   }
 
   query.route.origin == leg.from.station()
@@ -45,15 +46,14 @@ pub spec fn goes_on_from(
 pub fn query_after_miss(route: Route, journey: Journey, missed: Size, clock: ClockTime?) -> Query {
   require missed < journey.legs.size
 
-  // The new plan starts where the traveler is stranded, with a change, after the missed train has
-  // gone.
+  // The new plan starts where the traveler is stranded, after the missed train has gone.
   claim result.route.origin == journey.legs[missed].from.station()
   claim result.route.destination == route.destination
   claim result.route.after is some(off)
     and (missed == 0 or off.hall == journey.legs[missed - 1].to.platform.hall)
   claim result.not_before > journey.legs[missed].departure()
 
-  // That change is counted from the time that they gave.
+  // It counts from the time that they gave, and begins with a change just if a train brought them.
   claim goes_on_from(result, route, journey, missed, clock)
 
   // An arrival that was put a day too early would offer trains that have gone.
@@ -61,15 +61,19 @@ pub fn query_after_miss(route: Route, journey: Journey, missed: Size, clock: Clo
 
   leg = journey.legs[missed]
 
-  // A journey that was itself replanned begins with a change, from the train that was late.
-  feeder: Arrival? = if missed > 0 { journey.legs[missed - 1].alighting() } else { route.after }
-  due = feeder else Arrival { hall: leg.from.platform.hall, time: leg.departure() }
+  // Missing a new plan's first train doesn't change how the traveler came to the station.
+  due = if missed > 0 {
+    feeder = journey.legs[missed - 1]
+    LateArrival { time: feeder.arrival(), hall: feeder.to.platform.hall }
+  } else {
+    route.after else LateArrival { time: leg.departure(), hall: none }
+  }
 
   // After a long wait, the traveler means a time within 12 hours of the train's.
   expected = max(due.time, leg.departure() - 11 * 60)
   time = if clock is some(told) { told_instant(told, expected) } else { leg.departure() }
   Query {
-    route: Route { ..route, origin: leg.from.station(), after: Arrival { hall: due.hall, time } },
+    route: Route { ..route, origin: leg.from.station(), after: LateArrival { ..due, time } },
     not_before: leg.departure() + 1,
   }
 }

@@ -116,7 +116,13 @@ test "an arrival up to 12 hours after the train left is read back exactly, after
 
   var journey = Journey { legs: [planned.legs[0], train] }
   if is_new_plan {
-    route = Route { origin: 1, destination: 2, after: planned.legs[0].alighting() }
+    off = planned.legs[0].alighting()
+    route = Route {
+      origin: 1,
+      destination: 2,
+      after: LateArrival { time: off.time, hall: off.hall },
+    }
+
     journey = Journey { legs: [train] }
   }
 

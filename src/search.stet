@@ -111,7 +111,8 @@ fn Reached.extend(edit self, so_far: [Leg], onward: [Leg]) {
 }
 
 fn position_at_origin(route: Route, start: Int) -> Position {
-  Position { station: route.origin, start, after: route.after }
+  there = if route.after is some(late) { max(start, late.time) } else { start }
+  Position { station: route.origin, start: there, after: route.alighting() }
 }
 
 spec fn has_explored(timetable: Timetable, reached: Reached, position: Position) -> Bool {

@@ -182,14 +182,10 @@ test "every language names the same day, and the same arrival for a new plan" {
   swiss = plan.swiss()
   voice = Voice { timetable: swiss, language: each(Language.all) }
   for days in 0..7 {
-    arrival = Arrival {
-      hall: swiss.lines[0].stops[1].platform.hall,
-      time: at("2026-12-28 00:05") + days * 1440,
-    }
-
+    arrival = at("2026-12-28 00:05") + days * 1440
     voice.check(
-      voice.replanned_note(arrival),
-      [day_facts(arrival.time), "00:05"],
+      voice.replanned_note(swiss.lines[0].stops[1].station(), arrival),
+      [day_facts(arrival), "00:05"],
       [voice.language.pick("Genf", "Genève", "Ginevra", "Geneva")],
     )
   }

@@ -3,7 +3,7 @@ part of wording
 
 import time { Date }
 import unicode
-import ../journey { Arrival, Journey, Leg }
+import ../journey { Journey, Leg }
 import ../results { Results }
 import ../swiss_time { clock_text, date_at }
 import ../timetable { Stop }
@@ -65,15 +65,15 @@ fn Voice.list(self, results: Results) -> List<Text> {
     ])
   }
 
-  var heading: List<Text> = [@route(results.query.route)]
-  if results.query.route.after is some(arrival) { heading.push(@replanned_note(arrival)) }
+  route = results.query.route
+  var heading: List<Text> = [@route(route)]
+  if route.after is some(late) { heading.push(@replanned_note(route.origin, late.time)) }
   heading + columns(rows)
 }
 
 // Says which arrival the new plan assumes, so that the caller can see if it's wrong.
-fn Voice.replanned_note(self, arrival: Arrival) -> Text {
-  when =
-    "{@station(arrival.hall.station)}, {@date(date_at(arrival.time))} {clock_text(arrival.time)}"
+fn Voice.replanned_note(self, station: StationId, arrival: Int) -> Text {
+  when = "{@station(station)}, {@date(date_at(arrival))} {clock_text(arrival)}"
   @say(
     "Neu geplant ab Ihrer Ankunft: {when}",
     "Recalculé depuis votre arrivée : {when}",
