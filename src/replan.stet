@@ -1,9 +1,9 @@
 // Plans the rest of a journey after one of its trains was missed.
 import time { Date }
 import ./journey { Journey, LateArrival, Route }
-import ./listing { Query }
+import ./listing { Query, is_listed }
 import ./swiss_time { ClockTime }
-import ./timetable { Hall }
+import ./timetable { Hall, Timetable }
 
 // The clocks show `clock` at `instant`, and a traveler who was due at `due` isn't an hour early.
 pub spec fn is_told(instant: Int, clock: ClockTime, due: Int) -> Bool {
@@ -95,4 +95,54 @@ fn told_instant(clock: ClockTime, due: Int) -> Int {
   next = candidates.first_where(instant => instant > due - 60)
     else panic("every day has each clock time")
   a_little_late else next
+}
+
+// A traveler who came by no train is offered just what a search from their arrival would list after
+// the missed train. They still came by no train, so that holds for their next miss too.
+pub proof fn no_journey_is_hidden(
+  timetable: Timetable,
+  route: Route,
+  journey: Journey,
+  clock: ClockTime?,
+  replanned: Query,
+  other: Journey,
+) {
+  require route.after?.hall is none, query_after_miss(route, journey, 0, clock) == replanned
+  claim replanned.route.after is some(late) and late.hall is none and {
+    ordinary = Query {
+      route: Route { origin: journey.origin(), destination: route.destination },
+      not_before: late.time,
+    }
+
+    is_listed(timetable, replanned, other)
+      == (is_listed(timetable, ordinary, other) and other.departure() > journey.departure())
+  }
+}
+
+// A traveler who got off a train in `hall` has the station's transfer time from there. The new plan
+// keeps that hall, so that holds for their next miss too.
+pub proof fn no_first_change_is_too_short(
+  timetable: Timetable,
+  route: Route,
+  journey: Journey,
+  missed: Size,
+  clock: ClockTime?,
+  hall: Hall,
+  replanned: Query,
+  offered: Journey,
+) {
+  require missed < journey.legs.size, query_after_miss(route, journey, missed, clock) == replanned
+  require if missed > 0 {
+    journey.legs[missed - 1].to.platform.hall == hall
+  } else {
+    route.after?.hall == hall
+  }
+
+  require is_listed(timetable, replanned, offered)
+  claim replanned.route.after is some(late) and late.hall == hall and {
+    station = timetable.stations[hall.station]
+    wait = offered.departure() - late.time
+    wait >= station.change
+      and (offered.legs[0].from.platform.hall == hall or wait >= station.change + station.walk)
+  }
 }
