@@ -1,9 +1,7 @@
 # Notes
 
 ## Open questions about the spec
-- **What does "earlier" show after "later"?** Here both turn a page, so "earlier" goes back to the page that was just left. It could also mean that the list grows at either end.
-- **Which journeys belong in the results?** Here, those that no other journey beats by leaving no earlier and arriving no later. So a slower train is left out even if it needs fewer changes.
-- **How long is the timetable valid?** Here for one timetable year, like a real one. It then needs a new period and new holidays.
+None.
 
 ## Rules that must always hold
 1. Whenever I get off one train and board another, I have the time that the station requires between those two platforms, also after one miss or several in a row.
@@ -18,6 +16,8 @@
 ## Other rules
 - The server takes about 2,700 callers for each GB of memory. When it's full, it turns newcomers away, or hangs up on a caller who has never spoken.
 - A page has four journeys, numbered from 1, or fewer at either end of the list. Of journeys with the same times, it shows one with the fewest changes.
+- "Earlier" and "later" each turn a page, so "earlier" goes back to the page that "later" left.
+- The results have the journeys that no other beats by leaving no earlier and arriving no later. So a slower one is left out even if it has fewer changes.
 - A whole name wins over a longer one, so "Genf" is Genève and not its airport. A misspelled name is always put to the caller, even if only one station is close. It may have one slip for every four letters, and two at most.
 - Text with fewer than three letters in all never picks a station. Those that it fits are offered, even if there's only one. Letters count as names are compared, so "ue" is one, and spaces, punctuation and digits don't count. A keyword comes before a name, so "Neu" starts again.
 - Spaces and punctuation separate a name's words. A symbol, a "?" or a byte that isn't UTF-8 counts as a slip, since it may be a garbled letter.
@@ -25,6 +25,7 @@
 - A date alone means from 00:00, or from now if it's today, or by 23:59 for an arrival.
 - Times are on the 24-hour clock. "12:30 am" and "am Morgen" are refused wherever they stand, since they could be misread.
 - An empty line repeats the screen, except that it answers "when?" with now.
+- The timetable lasts one timetable year. It then needs a new period and new holidays.
 - A date outside the timetable is refused, but its last day's night trains can be found on the morning after, by departure or by arrival.
 - `missed` with no number means a direct journey's train, or the only change. With more changes, the server asks. For this, boarding a new plan's first train counts as a change, even if the traveler came by no train.
 - `missed` with no time assumes that the traveler arrived just as that train left. A time that they give is read as from an hour before they were due to about 23 hours after. For the first train of a new plan, they were due at the arrival that this plan assumed. If they were due over 11 hours before the train left, it's read as within 12 hours of the train instead.
