@@ -76,6 +76,7 @@ pub fn Plan.build(self) -> Timetable {
   }
 
   for at, line in @lines {
+    // Each written line adds two.
     invariant lines.size == 2 * at
 
     // Each written line so far has become its way out, followed by its way back.
