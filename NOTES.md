@@ -1,7 +1,8 @@
 # Notes
 
 ## Open questions about the spec
-None.
+- A journey that doubles back can change trains at its destination on the way to the via. If that train is missed, the via stays, so the new plan is a round trip. What should `via off` do then? For now it gets 500 and says that the traveler is already there.
+- Should a wish get 503 even before a language is chosen? For now it gets the greeting again, as every other command does there.
 
 ## Rules that must always hold
 1. Whenever I get off one train and board another, I have the time that the station requires between those two platforms, also after one miss or several in a row.
@@ -9,15 +10,18 @@ None.
 3. Paging later and then earlier never skips a journey, and never lists one on two pages.
 4. Changing the language keeps my results and my place in them.
 5. The server never guesses between stations: if a name could mean several, it asks me.
-6. I'm never told that there's no connection when there is one, or sent on a journey that another beats.
+6. I'm never told that there's no connection when one meets my wishes, or sent on a journey that's beaten by another that meets them.
 7. The first page of a search by arrival never shows an arrival later than the day and time that I asked for.
-8. If I came by no train, a new plan hides no journey that a search from my arrival would list after the missed train.
+8. If I came by no train, a new plan hides no journey that a search from my arrival, with the same wishes, would list after the missed train.
+9. Every journey that I'm shown meets all the wishes in force, on any page and after any run of misses.
+10. Wishes hide no journey that meets them, unless another that meets them beats it or has the same times.
+11. A refusal leaves my wishes and my results as they were.
 
 ## Other rules
 - The server takes about 2,700 callers for each GB of memory. When it's full, it turns newcomers away, or hangs up on a caller who has never spoken.
 - A page has four journeys, numbered from 1, or fewer at either end of the list. Of journeys with the same times, it shows one with the fewest changes.
 - "Earlier" and "later" each turn a page, so "earlier" goes back to the page that "later" left.
-- The results have the journeys that no other beats by leaving no earlier and arriving no later. So a slower one is left out even if it has fewer changes.
+- Of the journeys that meet the wishes, the results have those that no other beats by leaving no earlier and arriving no later. So a slower one is left out even if it has fewer changes.
 - A whole name wins over a longer one, so "Genf" is Genève and not its airport. A misspelled name is always put to the caller, even if only one station is close. It may have one slip for every four letters, and two at most.
 - Text with fewer than three letters in all never picks a station. Those that it fits are offered, even if there's only one. Letters count as names are compared, so "ue" is one, and spaces, punctuation and digits don't count. A keyword comes before a name, so "Neu" starts again.
 - Spaces and punctuation separate a name's words. A symbol, a "?" or a byte that isn't UTF-8 counts as a slip, since it may be a garbled letter.
@@ -26,10 +30,15 @@ None.
 - Times are on the 24-hour clock. "12:30 am" and "am Morgen" are refused wherever they stand, since they could be misread.
 - An empty line repeats the screen, except that it answers "when?" with now.
 - The timetable lasts one timetable year. It then needs a new period and new holidays.
-- A date outside the timetable is refused, but its last day's night trains can be found on the morning after, by departure or by arrival.
+- A date outside the timetable is refused, but its last day's night trains can be found on the morning after, by departure or by arrival. A wish that none of those meets gets 450.
 - `missed` with no number means a direct journey's train, or the only change. With more changes, the server asks. For this, boarding a new plan's first train counts as a change, even if the traveler came by no train.
 - `missed` with no time assumes that the traveler arrived just as that train left. A time that they give is read as from an hour before they were due to about 23 hours after. For the first train of a new plan, they were due at the arrival that this plan assumed. If they were due over 11 hours before the train left, it's read as within 12 hours of the train instead.
 - A traveler who misses the first train of an ordinary search came by no train, and still did if they miss each new plan's first train too. Boarding then takes no transfer time or walk, so a train that leaves in the minute of their arrival is offered. One whom a train brought has the full transfer time, however many trains they miss there.
 - While the server asks which train was missed, it keeps the last arrival time that was given.
 - A new plan replaces the results. It has only trains that leave after the missed one, however far back the traveler pages. `back` from its list asks for a time from that station, and forgets the missed train.
+- Before both stations are known, a wish gets 503 even if its value is bad.
+- While the server asks which via was meant, a refusal leaves that question open. Another wish, or a command such as `later`, drops the question and acts on the screen behind it.
+- A wish while the server asks which train was missed drops that question, and searches again.
+- In a new plan, the origin that can't be the via is the station where the train was missed. A via that is stated there counts from that station on, wherever the traveler has been.
+- The 450 for `earlier` or `later` also names the wishes in force.
 - When the clocks change, a train under way keeps its running times. In the skipped hour, a search's arrival deadline means by 01:59, while a train's start, a departure time or the time in `missed` moves an hour later. In the repeated hour, a time means the first. The time in `missed` means the second, if the first is before the traveler was due. Times in that hour are shown with CEST or CET.
