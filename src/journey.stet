@@ -1,6 +1,7 @@
 // Journeys, and what it means for one to be possible.
 import ./calendar { Run }
 import ./timetable { Hall, StationId, Stop, Timetable }
+import ./wishes { Wishes }
 
 // A ride on one train. `line` is a position in `Timetable.lines`.
 pub data Leg { line: Size, run: Run, from: Stop, to: Stop }
@@ -30,19 +31,20 @@ pub spec fn is_scheduled(timetable: Timetable, leg: Leg) -> Bool {
     and leg.from.departs < leg.to.arrives
 }
 
-// The train leaves from the same station, at least its transfer time after the arrival.
-pub spec fn allows_change(timetable: Timetable, off: Arrival, onto: Leg) -> Bool {
+// The train leaves from the same station, at least its transfer time and `margin` after the
+// arrival.
+pub spec fn allows_change(timetable: Timetable, off: Arrival, onto: Leg, margin: Int) -> Bool {
   station = onto.from.station()
   off.hall.station == station
     and station < timetable.stations.size
     and onto.departure() - off.time
-      >= timetable.stations[station].transfer_time(off.hall, onto.from.platform.hall)
+      >= timetable.stations[station].transfer_time(off.hall, onto.from.platform.hall) + margin
 }
 
-pub spec fn is_possible(timetable: Timetable, journey: Journey) -> Bool {
+pub spec fn is_possible(timetable: Timetable, journey: Journey, margin: Int) -> Bool {
   (every i in 0..journey.legs.size { is_scheduled(timetable, journey.legs[i]) })
     and every i in 1..journey.legs.size {
-      allows_change(timetable, journey.legs[i - 1].alighting(), journey.legs[i])
+      allows_change(timetable, journey.legs[i - 1].alighting(), journey.legs[i], margin)
     }
 }
 
@@ -51,8 +53,12 @@ pub spec fn is_possible(timetable: Timetable, journey: Journey) -> Bool {
 pub data LateArrival { time: Int, hall: Hall? }
 
 // `after` is set in a new plan, which follows a missed train.
-pub data Route { origin: StationId, destination: StationId, after: LateArrival? = none }
-  where if after?.hall is some(hall) { hall.station == origin } else { true }
+pub data Route {
+  origin: StationId,
+  destination: StationId,
+  after: LateArrival? = none,
+  wishes: Wishes = Wishes {},
+} where if after?.hall is some(hall) { hall.station == origin } else { true }
 
 // If a train brings the traveler to the origin, boarding there is a change too.
 pub fn Route.alighting(self) -> Arrival? {
@@ -61,12 +67,16 @@ pub fn Route.alighting(self) -> Arrival? {
 }
 
 // A traveler who is at the route's origin from `start` on can make this journey, wherever it ends.
+// Its changes are as few and as long as they wish.
 pub spec fn sets_out(timetable: Timetable, route: Route, start: Int, journey: Journey) -> Bool {
-  is_possible(timetable, journey)
+  is_possible(timetable, journey, route.wishes.margin)
+    and (if route.wishes.changes is some(limit) { journey.legs.size - 1 <= limit })
     and journey.origin() == route.origin
     and journey.departure() >= start
     and (if route.after is some(late) { journey.departure() >= late.time })
-    and (if route.alighting() is some(off) { allows_change(timetable, off, journey.legs[0]) })
+    and (if route.alighting() is some(off) {
+      allows_change(timetable, off, journey.legs[0], route.wishes.margin)
+    })
 }
 
 pub spec fn can_take(timetable: Timetable, route: Route, start: Int, journey: Journey) -> Bool {

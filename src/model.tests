@@ -5,6 +5,7 @@ import ./calendar { Calendar, Period, Train }
 import ./fixtures { at, date }
 import ./journey { Journey }
 import ./timetable { Hall, Line, Platform, Station, Stop, Timetable }
+import ./wishes { Wishes }
 
 pub const station_count = 5
 
@@ -60,6 +61,14 @@ pub fn Railway.draw(seed: u64) -> Railway {
   railway
 }
 
+// Each wish is in force half of the time.
+pub fn draw_wishes(edit rng: random.Rng) -> Wishes {
+  var wishes = Wishes {}
+  if rng.below(2) == 0 { wishes.changes = rng.below(3) }
+  if rng.below(2) == 0 { wishes.margin = 1 + rng.below(8) }
+  wishes
+}
+
 pub fn Railway.timetable(self) -> Timetable {
   period = Period { first: date("2027-01-04"), last: date("2027-01-06") }
   lines = @services.map(service => {
@@ -93,36 +102,41 @@ fn Railway.rides(self) -> List<Ride> {
   rides.sorted_by(ride => ride.departure)
 }
 
-fn Railway.connects(self, hall: Hall, arrival: Int, onto: Ride) -> Bool {
+fn Railway.connects(self, hall: Hall, arrival: Int, onto: Ride, margin: Int) -> Bool {
   station = @stations[hall.station]
   needed = station.change + (if hall.index == onto.from.index { 0 } else { station.walk })
-  hall.station == onto.from.station and arrival + needed <= onto.departure
+  hall.station == onto.from.station and arrival + needed + margin <= onto.departure
 }
 
 // When the traveler gets to the origin, and the hall that a train brings them to, if one does.
 pub data Start { time: Int = 0, hall: Hall? = none }
 
-// Lists every pair of a first and a last ride that connect, with the fewest trains that it takes.
+// Lists every pair of a first and a last ride that connect as wished, with the fewest trains that
+// it takes.
 pub fn Railway.journeys(
   self,
   origin: Int,
   destination: Int,
   start: Start = Start {},
+  wishes: Wishes = Wishes {},
 ) -> List<Outline> {
   rides = @rides()
   var found = List<Outline>()
   for first in rides.filter(ride => ride.from.station == origin and ride.departure >= start.time) {
-    if start.hall is some(hall) and not @connects(hall, start.time, first) { continue }
+    if start.hall is some(hall) and not @connects(hall, start.time, first, wishes.margin) {
+      continue
+    }
 
     var taken: List<(Ride, Int)> = [(first, 1)]
     for ride in rides {
       before = taken
-        .filter(((off, _)) => @connects(off.to, off.arrival, ride))
+        .filter(((off, _)) => @connects(off.to, off.arrival, ride, wishes.margin))
         .map(((_, trains)) => trains)
       if before.min() is some(trains) { taken.push((ride, trains + 1)) }
     }
 
     for (last, trains) in taken {
+      if wishes.changes is some(limit) and trains - 1 > limit { continue }
       if last.to.station == destination {
         found.push(Outline { departure: first.departure, arrival: last.arrival, trains })
       }
@@ -143,7 +157,8 @@ pub fn Railway.best_journeys(
   origin: Int,
   destination: Int,
   start: Start = Start {},
+  wishes: Wishes = Wishes {},
 ) -> List<Outline> {
-  all = Set.of(@journeys(origin, destination, start)).keys()
+  all = Set.of(@journeys(origin, destination, start, wishes)).keys()
   all.filter(one => not all.any(other => other.beats(one))).sorted_by(one => one.departure)
 }

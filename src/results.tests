@@ -1,6 +1,8 @@
+import random
 import ./fixtures { at }
 import ./model { Railway, Service, day_zero, outline, stop }
 import ./plan
+import ./wishes { Wishes }
 
 // Returns `from` and every page beyond it.
 fn all_pages(from: Results?, turn: fn(Results) -> Results?) -> List<Results> {
@@ -13,11 +15,14 @@ fn all_pages(from: Results?, turn: fn(Results) -> Results?) -> List<Results> {
   pages
 }
 
-test "paging either way lists exactly the model's best journeys" (seed: u64) {
-  railway = Railway.draw(seed)
+fn check_paging(railway: Railway, wishes: Wishes) {
   built = railway.timetable()
   for (destination, floor) in [(1, 0), (2, 0), (3, 0), (4, 1435)] {
-    query = Query { route: Route { origin: 0, destination }, not_before: day_zero() + floor }
+    query = Query {
+      route: Route { origin: 0, destination, wishes },
+      not_before: day_zero() + floor,
+    }
+
     forward = all_pages(Results.find(built, query, :leave_from(0)), page => page.later(built))
     backward = all_pages(
       Results.find(built, query, :arrive_by(day_zero() + 9999)),
@@ -26,11 +31,20 @@ test "paging either way lists exactly the model's best journeys" (seed: u64) {
 
     listed = forward.flat_map(results => results.page)
     expect listed.map(outline)
-      == railway.best_journeys(0, destination).filter(one => one.departure >= floor)
+      == railway.best_journeys(0, destination, wishes: wishes).filter(one => one.departure >= floor)
     expect backward.reversed().flat_map(results => results.page) == listed
     for index in 1..forward.size { expect forward[index].earlier(built) == forward[index - 1] }
     for index in 1..backward.size { expect backward[index].later(built) == backward[index - 1] }
   }
+}
+
+test "paging either way lists exactly the model's best journeys" (seed: u64) {
+  check_paging(Railway.draw(seed), Wishes {})
+}
+
+test "with wishes too, paging lists exactly the model's best journeys" (seed: u64) {
+  var rng = random.new(~seed)
+  check_paging(Railway.draw(seed), model.draw_wishes(edit rng))
 }
 
 test "an anchor includes a journey at that very minute" {

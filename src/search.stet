@@ -3,29 +3,36 @@
 // The search is breadth-first: it tries all journeys of one train, then of two, and so on. It keeps
 // a journey only if that reaches a hall sooner than any before it. Comparing whole stations would
 // be wrong, since a later arrival in the right hall can catch a train that an earlier one misses.
+// A journey is only dropped for one with no more trains, so a limit on changes hides nothing.
 import ./calendar { Run }
 import ./journey { Arrival, Journey, Leg, Route, allows_change, can_take, is_scheduled, sets_out }
 import ./timetable { Hall, StationId, Stop, Timetable }
+import ./wishes { Margin }
 
 // Where a traveler is, the earliest that they may leave, and the train that brought them, if any.
-data Position { station: StationId, start: Int, after: Arrival? }
+data Position { station: StationId, start: Int, after: Arrival?, margin: Margin }
   where if after is some(off) { off.hall.station == station } else { true }
 
-fn position_after(leg: Leg) -> Position {
-  Position { station: leg.to.station(), start: leg.arrival(), after: leg.alighting() }
+fn position_after(route: Route, leg: Leg) -> Position {
+  Position {
+    station: leg.to.station(),
+    start: leg.arrival(),
+    after: leg.alighting(),
+    margin: route.wishes.margin,
+  }
 }
 
 // Returns when the traveler can first board a train in `hall`.
 fn Position.ready_at(self, timetable: Timetable, hall: Hall) -> Int {
   off = @after else return @start
-  max(@start, off.time + timetable.stations[@station].transfer_time(off.hall, hall))
+  max(@start, off.time + timetable.stations[@station].transfer_time(off.hall, hall) + @margin)
 }
 
 spec fn can_board(timetable: Timetable, position: Position, leg: Leg) -> Bool {
   is_scheduled(timetable, leg)
     and leg.from.station() == position.station
     and leg.departure() >= position.start
-    and (if position.after is some(off) { allows_change(timetable, off, leg) })
+    and (if position.after is some(off) { allows_change(timetable, off, leg, position.margin) })
 }
 
 spec fn has_as_good(legs: [Leg], other: Leg) -> Bool {
@@ -112,7 +119,17 @@ fn Reached.extend(edit self, so_far: [Leg], onward: [Leg]) {
 
 fn position_at_origin(route: Route, start: Int) -> Position {
   there = if route.after is some(late) { max(start, late.time) } else { start }
-  Position { station: route.origin, start: there, after: route.alighting() }
+  Position {
+    station: route.origin,
+    start: there,
+    after: route.alighting(),
+    margin: route.wishes.margin,
+  }
+}
+
+fn may_change_after(route: Route, journey: Journey) -> Bool {
+  limit = route.wishes.changes else return true
+  journey.legs.size <= limit
 }
 
 spec fn has_explored(timetable: Timetable, reached: Reached, position: Position) -> Bool {
@@ -125,7 +142,7 @@ spec fn has_explored(timetable: Timetable, reached: Reached, position: Position)
 spec fn is_settled(timetable: Timetable, route: Route, start: Int, reached: Reached) -> Bool {
   has_explored(timetable, reached, position_at_origin(route, start))
     and every journey in reached.journeys {
-      has_explored(timetable, reached, position_after(journey.last_leg()))
+      has_explored(timetable, reached, position_after(route, journey.last_leg()))
     }
 }
 
@@ -139,11 +156,17 @@ fn explore(timetable: Timetable, route: Route, start: Int) -> Reached {
     // The origin has been explored, and so has the end of each journey before `next`.
     invariant has_explored(timetable, reached, position_at_origin(route, start))
     invariant every i in 0..next {
-      has_explored(timetable, reached, position_after(reached.journeys[i].last_leg()))
+      has_explored(timetable, reached, position_after(route, reached.journeys[i].last_leg()))
     }
 
     journey = reached.journeys[next]
-    reached.extend(journey.legs, onward_legs(timetable, position_after(journey.last_leg())))
+    if may_change_after(route, journey) {
+      reached.extend(
+        journey.legs,
+        onward_legs(timetable, position_after(route, journey.last_leg())),
+      )
+    }
+
     next += 1
   }
 

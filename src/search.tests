@@ -2,11 +2,12 @@ import ./fixtures { at, date }
 import ./model { Outline, Railway, Service, day_zero, outline, stop }
 import ./plan
 import ./timetable { Station }
+import ./wishes { Wishes }
 
 // Searches from station 0 to station 2. A change takes 5 minutes, or 8 between halls.
-fn first_outline(services: [Service]) -> Outline? {
+fn first_outline(services: [Service], wishes: Wishes = Wishes {}) -> Outline? {
   railway = Railway { stations: List.filled(3, Station { name: "", change: 5, walk: 3 }), services }
-  earliest_arrival(railway.timetable(), Route { origin: 0, destination: 2 }, day_zero())
+  earliest_arrival(railway.timetable(), Route { origin: 0, destination: 2, wishes }, day_zero())
     .map(outline)
 }
 
@@ -15,6 +16,27 @@ test "a change may take exactly the required time, but not a minute less" {
   feeder = Service { stops: [stop(0, 0), stop(1, 10)], starts: [0] }
   onward = Service { stops: [stop(1, 0, hall), stop(2, 10)], starts: [9 + needed, 10 + needed] }
   expect first_outline([feeder, onward])?.arrival == 20 + needed
+}
+
+test "a margin comes on top of the transfer time and the walk" {
+  (hall, needed) = each((0, 9), (1, 12))
+  feeder = Service { stops: [stop(0, 0), stop(1, 10)], starts: [0] }
+  onward = Service { stops: [stop(1, 0, hall), stop(2, 10)], starts: [9 + needed, 10 + needed] }
+  expect first_outline([feeder, onward], Wishes { margin: 4 })?.arrival == 20 + needed
+}
+
+test "a margin doesn't apply to the first train, or to staying aboard" {
+  through = Service { stops: [stop(0, 0), stop(1, 10), stop(2, 20)], starts: [0] }
+  expect first_outline([through], Wishes { margin: 60 })?.arrival == 20
+}
+
+test "a limit on changes brings out a slower journey" {
+  feeder = Service { stops: [stop(0, 0), stop(1, 10)], starts: [1] }
+  onward = Service { stops: [stop(1, 0), stop(2, 10)], starts: [20] }
+  slow = Service { stops: [stop(0, 0), stop(2, 60)], starts: [0] }
+  expect first_outline([feeder, onward, slow], Wishes { changes: 1 })?.arrival == 30
+  expect first_outline([feeder, onward, slow], Wishes { changes: 0 })?.arrival == 60
+  expect first_outline([feeder, onward], Wishes { changes: 0 }) is none
 }
 
 test "a later arrival in the right hall catches a train that an earlier one misses" {
