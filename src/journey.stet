@@ -9,6 +9,24 @@ pub data Leg { line: Size, run: Run, from: Stop, to: Stop }
 pub fn Leg.departure(self) -> Int { @run.start + @from.departs }
 pub fn Leg.arrival(self) -> Int { @run.start + @to.arrives }
 
+// The traveler stays aboard at this stop of the leg's line.
+pub fn Leg.rides_through(self, stop: Stop) -> Bool { @from.departs < stop.arrives < @to.arrives }
+
+// The train brings the traveler to the station, or stops there while they're aboard.
+pub spec fn calls_at(timetable: Timetable, leg: Leg, station: StationId) -> Bool {
+  leg.to.station() == station
+    or (leg.line < timetable.lines.size and any stop in timetable.lines[leg.line].stops {
+      stop.station() == station and leg.from.departs < stop.arrives < leg.to.arrives
+    })
+}
+
+pub fn Leg.reaches(self, timetable: Timetable, station: StationId) -> Bool {
+  claim result == calls_at(timetable, self, station)
+
+  @to.station() == station
+    or timetable.lines[@line].stops.any(stop => stop.station() == station and @rides_through(stop))
+}
+
 // Getting off a train.
 pub data Arrival { hall: Hall, time: Int }
 
@@ -79,6 +97,14 @@ pub spec fn sets_out(timetable: Timetable, route: Route, start: Int, journey: Jo
     })
 }
 
+// These rides take the traveler to the via or through it, if there is one.
+pub spec fn meets_via(timetable: Timetable, route: Route, legs: [Leg]) -> Bool {
+  via = route.wishes.via else return true
+  any leg in legs { calls_at(timetable, leg, via) }
+}
+
 pub spec fn can_take(timetable: Timetable, route: Route, start: Int, journey: Journey) -> Bool {
-  sets_out(timetable, route, start, journey) and journey.destination() == route.destination
+  sets_out(timetable, route, start, journey)
+    and journey.destination() == route.destination
+    and meets_via(timetable, route, journey.legs)
 }

@@ -64,6 +64,7 @@ pub fn Railway.draw(seed: u64) -> Railway {
 // Each wish is in force half of the time.
 pub fn draw_wishes(edit rng: random.Rng) -> Wishes {
   var wishes = Wishes {}
+  if rng.below(2) == 0 { wishes.via = 1 + rng.below(station_count - 1) }
   if rng.below(2) == 0 { wishes.changes = rng.below(3) }
   if rng.below(2) == 0 { wishes.margin = 1 + rng.below(8) }
   wishes
@@ -80,19 +81,25 @@ pub fn Railway.timetable(self) -> Timetable {
   Timetable { period, stations: @stations, lines }
 }
 
-data Ride { from: Hall, to: Hall, departure: Int, arrival: Int }
+// `calls` has the station of each stop after `from`, up to and including `to`.
+data Ride { from: Hall, to: Hall, departure: Int, arrival: Int, calls: List<Int> }
+
+fn Ride.serves_via(self, wishes: Wishes) -> Bool { wishes.via is some(via) and @calls.has(via) }
 
 fn Railway.rides(self) -> List<Ride> {
   var rides = List<Ride>()
   for service in @services {
     for start in service.days.flat_map(day => service.starts.map(starts => day * 1440 + starts)) {
       for index, from in service.stops {
+        var calls = List<Int>()
         for to in service.stops[index + 1..] {
+          calls.push(to.platform.hall.station)
           rides.push(Ride {
             from: from.platform.hall,
             to: to.platform.hall,
             departure: start + from.departs,
             arrival: start + to.arrives,
+            calls,
           })
         }
       }
@@ -127,15 +134,24 @@ pub fn Railway.journeys(
       continue
     }
 
-    var taken: List<(Ride, Int)> = [(first, 1)]
+    // Each has a last ride, the number of trains, and whether any of them called at the via.
+    var taken: List<(Ride, Int, Bool)> = [(first, 1, first.serves_via(wishes))]
     for ride in rides {
-      before = taken
-        .filter(((off, _)) => @connects(off.to, off.arrival, ride, wishes.margin))
-        .map(((_, trains)) => trains)
-      if before.min() is some(trains) { taken.push((ride, trains + 1)) }
+      for was_served in [false, true] {
+        before = taken
+          .filter(
+            ((off, _, served)) => served == was_served
+              and @connects(off.to, off.arrival, ride, wishes.margin)
+          )
+          .map(((_, trains, _)) => trains)
+        if before.min() is some(trains) {
+          taken.push((ride, trains + 1, was_served or ride.serves_via(wishes)))
+        }
+      }
     }
 
-    for (last, trains) in taken {
+    for (last, trains, served) in taken {
+      if wishes.via is not none and not served { continue }
       if wishes.changes is some(limit) and trains - 1 > limit { continue }
       if last.to.station == destination {
         found.push(Outline { departure: first.departure, arrival: last.arrival, trains })

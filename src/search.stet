@@ -3,9 +3,13 @@
 // The search is breadth-first: it tries all journeys of one train, then of two, and so on. It keeps
 // a journey only if that reaches a hall sooner than any before it. Comparing whole stations would
 // be wrong, since a later arrival in the right hall can catch a train that an earlier one misses.
-// A journey is only dropped for one with no more trains, so a limit on changes hides nothing.
+// A journey is only dropped for one with no more trains, so a limit on changes hides nothing. Those
+// that have yet to go through the via are compared apart from the rest, so a journey may double
+// back.
 import ./calendar { Run }
-import ./journey { Arrival, Journey, Leg, Route, allows_change, can_take, is_scheduled, sets_out }
+import ./journey {
+  Arrival, Journey, Leg, Route, allows_change, can_take, is_scheduled, meets_via, sets_out,
+}
 import ./timetable { Hall, StationId, Stop, Timetable }
 import ./wishes { Margin }
 
@@ -83,37 +87,55 @@ fn rides_from(line: Size, stops: [Stop], run: Run, from: Stop) -> List<Leg> {
   stops.filter(to => from.departs < to.arrives).map(to => Leg { line, run, from, to })
 }
 
-type Reached { journeys: List<Journey> = [], earliest: Map<Hall, Int> = Map() }
-  claim every hall, time in @earliest {
-    any journey in @journeys { journey.last_leg().alighting() == Arrival { hall, time } }
+// Returns the via that is still ahead after this ride, if any.
+fn via_after(timetable: Timetable, ahead: StationId?, leg: Leg) -> StationId? {
+  if leg.reaches(timetable, try ahead) { none } else { ahead }
+}
+
+// A journey so far, and the via that it has yet to go through, if any.
+data Way { journey: Journey, via: StationId? }
+
+type Reached { ways: List<Way> = [], earliest: Map<(Hall, StationId?), Int> = Map() }
+  claim every (hall, via), time in @earliest {
+    any way in @ways {
+      way.via == via and way.journey.last_leg().alighting() == Arrival { hall, time }
+    }
   }
 
-// Some journey reaches the hall where `leg` ends, no later than it does.
-fn Reached.covers(self, leg: Leg) -> Bool {
-  @earliest.get(leg.to.platform.hall) is some(time) and time <= leg.arrival()
+// Some journey with the same via ahead reaches the hall where `leg` ends, no later than it does.
+fn Reached.covers(self, leg: Leg, via: StationId?) -> Bool {
+  @earliest.get((leg.to.platform.hall, via)) is some(time) and time <= leg.arrival()
 }
 
 // Continues the legs in `so_far` by each of `onward`, and keeps the journeys that are an
-// improvement.
-fn Reached.extend(edit self, so_far: [Leg], onward: [Leg]) {
-  claim every leg: Leg {
-    if onward.has(leg) or (old self).covers(leg) { @covers(leg) }
+// improvement. `ahead` is the via that `so_far` has yet to go through.
+fn Reached.extend(
+  edit self,
+  timetable: Timetable,
+  so_far: [Leg],
+  ahead: StationId?,
+  onward: [Leg],
+) {
+  claim every leg in onward { @covers(leg, via_after(timetable, ahead, leg)) }
+  claim every leg: Leg, via: StationId? {
+    if (old self).covers(leg, via) { @covers(leg, via) }
   }
 
-  claim @journeys.size >= old @journeys.size
-  claim every i in 0..old @journeys.size { @journeys[i] == (old @journeys)[i] }
-  claim every i in old @journeys.size..@journeys.size {
-    any leg in onward { @journeys[i].legs == so_far + [leg] }
+  claim @ways.size >= old @ways.size
+  claim every i in 0..old @ways.size { @ways[i] == (old @ways)[i] }
+  claim every i in old @ways.size..@ways.size {
+    any leg in onward {
+      @ways[i].journey.legs == so_far + [leg] and @ways[i].via == via_after(timetable, ahead, leg)
+    }
   }
 
   for at, leg in onward {
-    invariant every other: Leg {
-      if onward[..at].has(other) or (old self).covers(other) { @covers(other) }
-    }
+    invariant every other in onward[..at] { @covers(other, via_after(timetable, ahead, other)) }
 
-    if @covers(leg) { continue }
-    @journeys.push(Journey { legs: so_far + [leg] })
-    @earliest[leg.to.platform.hall] = leg.arrival()
+    via = via_after(timetable, ahead, leg)
+    if @covers(leg, via) { continue }
+    @ways.push(Way { journey: Journey { legs: so_far + [leg] }, via })
+    @earliest[(leg.to.platform.hall, via)] = leg.arrival()
   }
 }
 
@@ -132,37 +154,54 @@ fn may_change_after(route: Route, journey: Journey) -> Bool {
   journey.legs.size <= limit
 }
 
-spec fn has_explored(timetable: Timetable, reached: Reached, position: Position) -> Bool {
+spec fn has_explored(
+  timetable: Timetable,
+  reached: Reached,
+  position: Position,
+  ahead: StationId?,
+) -> Bool {
   every leg: Leg {
-    if can_board(timetable, position, leg) { reached.covers(leg) }
+    if can_board(timetable, position, leg) { reached.covers(leg, via_after(timetable, ahead, leg)) }
   }
 }
 
 // No further train improves on what has been reached.
 spec fn is_settled(timetable: Timetable, route: Route, start: Int, reached: Reached) -> Bool {
-  has_explored(timetable, reached, position_at_origin(route, start))
-    and every journey in reached.journeys {
-      has_explored(timetable, reached, position_after(route, journey.last_leg()))
+  has_explored(timetable, reached, position_at_origin(route, start), route.wishes.via)
+    and every way in reached.ways {
+      has_explored(timetable, reached, position_after(route, way.journey.last_leg()), way.via)
     }
 }
 
 fn explore(timetable: Timetable, route: Route, start: Int) -> Reached {
-  claim every journey in result.journeys { sets_out(timetable, route, start, journey) }
+  claim every way in result.ways { sets_out(timetable, route, start, way.journey) }
   claim is_settled(timetable, route, start, result)
 
   var reached = Reached {}, next: Size = 0
-  reached.extend([], onward_legs(timetable, position_at_origin(route, start)))
-  while next < reached.journeys.size {
+  reached.extend(
+    timetable,
+    [],
+    route.wishes.via,
+    onward_legs(timetable, position_at_origin(route, start)),
+  )
+  while next < reached.ways.size {
     // The origin has been explored, and so has the end of each journey before `next`.
-    invariant has_explored(timetable, reached, position_at_origin(route, start))
+    invariant has_explored(timetable, reached, position_at_origin(route, start), route.wishes.via)
     invariant every i in 0..next {
-      has_explored(timetable, reached, position_after(route, reached.journeys[i].last_leg()))
+      has_explored(
+        timetable,
+        reached,
+        position_after(route, reached.ways[i].journey.last_leg()),
+        reached.ways[i].via,
+      )
     }
 
-    journey = reached.journeys[next]
+    Way { journey, via } = reached.ways[next]
     if may_change_after(route, journey) {
       reached.extend(
+        timetable,
         journey.legs,
+        via,
         onward_legs(timetable, position_after(route, journey.last_leg())),
       )
     }
@@ -184,7 +223,10 @@ proof fn keeps_up(
 ) {
   require is_settled(timetable, route, start, reached)
   require sets_out(timetable, route, start, other), 0 <= index < other.legs.size
-  claim reached.covers(other.legs[index])
+  claim reached.covers(
+    other.legs[index],
+    if meets_via(timetable, route, other.legs[..index + 1]) { none } else { route.wishes.via },
+  )
 
   if index > 0 { keeps_up(timetable, route, start, reached, other, index - 1) }
 }
@@ -203,14 +245,15 @@ pub fn earliest_arrival(timetable: Timetable, route: Route, start: Int) -> Journ
   }
 
   reached = explore(timetable, route, start)
-  arriving = reached.journeys.filter(journey => journey.destination() == route.destination)
+  arriving =
+    reached.ways.filter(way => way.via is none and way.journey.destination() == route.destination)
   prove every other: Journey {
     if can_take(timetable, route, start, other) {
-      any found in arriving { found.arrival() <= other.arrival() }
+      any found in arriving { found.journey.arrival() <= other.arrival() }
     }
   } by {
     keeps_up(timetable, route, start, reached, other, other.legs.size - 1)
   }
 
-  arriving.min_by(journey => journey.arrival())
+  arriving.min_by(way => way.journey.arrival())?.journey
 }

@@ -39,6 +39,23 @@ test "a limit on changes brings out a slower journey" {
   expect first_outline([feeder, onward], Wishes { changes: 0 }) is none
 }
 
+test "a via counts only if the train stops there while the traveler is aboard" {
+  (stations, arrival): ([Int; 3], Int?) =
+    each(([0, 1, 2], some(20)), ([1, 0, 2], none), ([0, 2, 1], none))
+  line = Service { stops: List.filled_by(3, i => stop(stations[i], 10 * i)), starts: [0] }
+  expect first_outline([line], Wishes { via: 1 })?.arrival == arrival
+}
+
+test "a journey may double back through its origin or its destination" {
+  (out, back): (List<Stop>, List<Stop>) = each(
+    ([stop(0, 0), stop(1, 10)], [stop(1, 0), stop(0, 5), stop(2, 10)]),
+    ([stop(0, 0), stop(2, 5), stop(1, 10)], [stop(1, 0), stop(2, 10)]),
+  )
+  services = [Service { stops: out, starts: [0] }, Service { stops: back, starts: [15] }]
+  expect first_outline(services, Wishes { via: 1 })
+    == Outline { departure: 0, arrival: 25, trains: 2 }
+}
+
 test "a later arrival in the right hall catches a train that an earlier one misses" {
   fast = Service { stops: [stop(0, 0), stop(1, 10)], starts: [1] }
   slow = Service { stops: [stop(0, 0), stop(1, 12, hall: 1)], starts: [0] }
