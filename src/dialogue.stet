@@ -170,7 +170,7 @@ fn after_miss(timetable: Timetable, results: Results, journey: Journey, miss: Mi
   }
 
   missed = index_of(miss.train else trains, trains)
-  query = replan.query_after_miss(results.query.route, journey, missed, miss.clock)
+  query = replan.query_after_miss(timetable, results.query.route, journey, missed, miss.clock)
   :results(
     Results.find(timetable, query, :leave_from(query.not_before)) else fail Problem.no_connection,
     :list,

@@ -1,18 +1,29 @@
 import random
+import ./journey { Leg }
 import ./model { Outline, Railway, Start, day_zero, outline }
+import ./wishes { Wishes }
 
 fn this_and_later_pages(built: Timetable, results: Results) -> List<Outline> {
   next = results.later(built) else return results.page.map(outline)
   results.page.map(outline) + this_and_later_pages(built, next)
 }
 
-test "after any run of misses, a new plan lists just the model's journeys" (seed: u64) {
+// The stations where the train stops after the traveler has boarded, until they get off.
+fn stations_on(railway: Railway, leg: Leg) -> List<StationId> {
+  stops = railway.services[leg.line].stops
+  from = stops.find(leg.from) else panic("not a stop")
+  to = stops.find(leg.to) else panic("not a stop")
+  stops[from + 1..to + 1].map(stop => stop.station())
+}
+
+fn check_misses(seed: u64, first_wishes: Wishes) {
   railway = Railway.draw(seed)
   built = railway.timetable()
   var rng = random.new(~seed)
   for destination in 1..model.station_count {
-    if railway.journeys(0, destination).is_empty() { continue }
-    var results = search(built, Route { origin: 0, destination }, "now", day_zero())
+    var wishes = first_wishes
+    if railway.journeys(0, destination, wishes: wishes).is_empty() { continue }
+    var results = search(built, Route { origin: 0, destination, wishes }, "now", day_zero())
     var start = Start {}
     for _ in 0..4 {
       journey = copy results.page[rng.below(min(results.page.size, 2))]
@@ -21,9 +32,15 @@ test "after any run of misses, a new plan lists just the model's journeys" (seed
       gives_time = rng.below(3) > 0
       start.time = if gives_time { gone - 4 + rng.below(16) } else { gone }
       if missed > 0 { start.hall = journey.legs[missed - 1].to.platform.hall }
+      passed = journey.legs[..missed].flat_map(leg => stations_on(railway, leg))
+      if wishes.via is some(via) and passed.has(via) { wishes.via = none }
 
-      expected = railway.best_journeys(journey.legs[missed].from.station(), destination, start)
-        .filter(one => one.departure > gone)
+      expected = railway.best_journeys(
+        journey.legs[missed].from.station(),
+        destination,
+        start,
+        wishes,
+      ).filter(one => one.departure > gone)
       clock: ClockTime? = if gives_time { start.time.floor_mod(1440) } else { none }
       next = after_miss(built, results, journey, Miss { train: missed + 1, clock }) catch problem {
         expect problem == :no_connection and expected.is_empty()
@@ -33,7 +50,17 @@ test "after any run of misses, a new plan lists just the model's journeys" (seed
       :results(found, :list) = next else panic("no new plan")
       expect this_and_later_pages(built, found) == expected
       expect found.earlier(built) is none
+      expect found.query.route.wishes == wishes
       results = found
     }
   }
+}
+
+test "after any run of misses, a new plan lists just the model's journeys" (seed: u64) {
+  check_misses(seed, Wishes {})
+}
+
+test "with wishes too, a new plan lists just the model's journeys" (seed: u64, wishes_seed: u64) {
+  var rng = random.new(wishes_seed)
+  check_misses(seed, model.draw_wishes(edit rng))
 }

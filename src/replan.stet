@@ -1,6 +1,6 @@
 // Plans the rest of a journey after one of its trains was missed.
 import time { Date }
-import ./journey { Journey, LateArrival, Route }
+import ./journey { Journey, LateArrival, Route, meets_via }
 import ./listing { Query, is_listed }
 import ./swiss_time { ClockTime }
 import ./timetable { Hall, Timetable }
@@ -11,8 +11,9 @@ pub spec fn is_told(instant: Int, clock: ClockTime, due: Int) -> Bool {
 }
 
 // The query starts where the traveler is stranded, and has every train that leaves after the missed
-// one.
+// one. It keeps the wishes, except for a via that the trains before the missed one have met.
 pub spec fn goes_on_from(
+  timetable: Timetable,
   query: Query,
   route: Route,
   journey: Journey,
@@ -36,6 +37,10 @@ pub spec fn goes_on_from(
   query.route.origin == leg.from.station()
     and query.route.destination == route.destination
     and query.not_before == leg.departure() + 1
+    and query.route.wishes.changes == route.wishes.changes
+    and query.route.wishes.margin == route.wishes.margin
+    and query.route.wishes.via
+      == (if meets_via(timetable, route, journey.legs[..missed]) { none } else { route.wishes.via })
     and off.hall == hall
     and if clock is some(told) { is_told(off.time, told, due) } else { off.time == leg.departure() }
 }
@@ -43,7 +48,13 @@ pub spec fn goes_on_from(
 // Returns the query for going on from where `journey.legs[missed]` was to be boarded. `clock` is
 // when the traveler really arrives there. If they don't say, it's taken to be just as that train
 // left.
-pub fn query_after_miss(route: Route, journey: Journey, missed: Size, clock: ClockTime?) -> Query {
+pub fn query_after_miss(
+  timetable: Timetable,
+  route: Route,
+  journey: Journey,
+  missed: Size,
+  clock: ClockTime?,
+) -> Query {
   require missed < journey.legs.size
 
   // The new plan starts where the traveler is stranded, after the missed train has gone.
@@ -54,7 +65,7 @@ pub fn query_after_miss(route: Route, journey: Journey, missed: Size, clock: Clo
   claim result.not_before > journey.legs[missed].departure()
 
   // It counts from the time that they gave, and begins with a change just if a train brought them.
-  claim goes_on_from(result, route, journey, missed, clock)
+  claim goes_on_from(timetable, result, route, journey, missed, clock)
 
   // An arrival that was put a day too early would offer trains that have gone.
   claim result.route.after is some(off) and off.time > journey.legs[missed].departure() - 12 * 60
@@ -72,8 +83,20 @@ pub fn query_after_miss(route: Route, journey: Journey, missed: Size, clock: Clo
   // After a long wait, the traveler means a time within 12 hours of the train's.
   expected = max(due.time, leg.departure() - 11 * 60)
   time = if clock is some(told) { told_instant(told, expected) } else { leg.departure() }
+
+  var wishes = route.wishes
+  if wishes.via is some(via)
+      and journey.legs[..missed].any(taken => taken.reaches(timetable, via)) {
+    wishes.via = none
+  }
+
   Query {
-    route: Route { ..route, origin: leg.from.station(), after: LateArrival { ..due, time } },
+    route: Route {
+      ..route,
+      origin: leg.from.station(),
+      after: LateArrival { ..due, time },
+      wishes,
+    },
     not_before: leg.departure() + 1,
   }
 }
@@ -107,10 +130,15 @@ pub proof fn no_journey_is_hidden(
   replanned: Query,
   other: Journey,
 ) {
-  require route.after?.hall is none, query_after_miss(route, journey, 0, clock) == replanned
+  require route.after?.hall is none,
+    query_after_miss(timetable, route, journey, 0, clock) == replanned
   claim replanned.route.after is some(late) and late.hall is none and {
     ordinary = Query {
-      route: Route { origin: journey.origin(), destination: route.destination },
+      route: Route {
+        origin: journey.origin(),
+        destination: route.destination,
+        wishes: route.wishes,
+      },
       not_before: late.time,
     }
 
@@ -131,7 +159,8 @@ pub proof fn no_first_change_is_too_short(
   replanned: Query,
   offered: Journey,
 ) {
-  require missed < journey.legs.size, query_after_miss(route, journey, missed, clock) == replanned
+  require missed < journey.legs.size,
+    query_after_miss(timetable, route, journey, missed, clock) == replanned
   require if missed > 0 {
     journey.legs[missed - 1].to.platform.hall == hall
   } else {

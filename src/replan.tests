@@ -23,7 +23,11 @@ fn junction(hall: Int) -> Timetable {
 fn replanned(hall: Int, clock: ClockTime?) -> Results? {
   route = Route { origin: 0, destination: 2 }
   planned = try search.earliest_arrival(junction(hall), route, day_zero())
-  Results.find(junction(hall), query_after_miss(route, planned, 1, clock), :leave_from(0))
+  Results.find(
+    junction(hall),
+    query_after_miss(junction(hall), route, planned, 1, clock),
+    :leave_from(0),
+  )
 }
 
 fn first_offer(hall: Int, clock: ClockTime?) -> Int? {
@@ -46,7 +50,7 @@ test "the missed train isn't offered again, even to a traveler who was on time" 
 
 test "when the delay grows, the second plan still allows for the walk from the late train" {
   first = try replanned(hall: 1, clock: 20)
-  query = query_after_miss(first.query.route, first.page[0], missed: 0, clock: 30)
+  query = query_after_miss(junction(1), first.query.route, first.page[0], missed: 0, clock: 30)
   second = try Results.find(junction(1), query, :leave_from(0))
   expect outline(second.page[0]).departure == 38
 }
@@ -128,7 +132,7 @@ test "an arrival up to 12 hours after the train left is read back exactly, after
 
   for late in [0, Int(delay) % 720, 720] {
     arrival = train.departure() + late
-    query = query_after_miss(route, journey, journey.legs.size - 1, clock_at(arrival))
+    query = query_after_miss(junction(0), route, journey, journey.legs.size - 1, clock_at(arrival))
     expect query.route.after?.time == arrival
   }
 }

@@ -140,7 +140,7 @@ spec fn answers_miss(
 ) -> Bool {
   missed = missed_leg(results.query.route, journey, miss)
     else return miss.train is none and next == :results(results, :which_missed(journey, miss.clock))
-  query = replan.query_after_miss(results.query.route, journey, missed, miss.clock)
+  query = replan.query_after_miss(timetable, results.query.route, journey, missed, miss.clock)
   next is :results(found, :list)
     and found.is_page_at(timetable, query, :leave_from(query.not_before))
 }
@@ -225,6 +225,6 @@ spec fn refuses_miss(
 ) -> Bool {
   missed = missed_leg(results.query.route, journey, miss)
     else return miss.train is some(number) and refuses_number(number, journey.legs.size, problem)
-  query = replan.query_after_miss(results.query.route, journey, missed, miss.clock)
+  query = replan.query_after_miss(timetable, results.query.route, journey, missed, miss.clock)
   problem == :no_connection and has_no_connection(timetable, query, :leave_from(query.not_before))
 }
