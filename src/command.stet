@@ -3,9 +3,22 @@ import text_search
 import unicode
 import ./language { Language, negotiate }
 import ./swiss_time { ClockTime }
+import ./wishes { ChangeLimit, Margin }
 
 // What the caller can say to move the inquiry on. Any line that isn't a keyword is an answer.
-pub type Request = answer(Text) | details(Int) | restart | earlier | later | back | missed(Miss)
+// `wish` holds none if its value is missing or bad.
+pub type Request =
+  | answer(Text)
+  | details(Int)
+  | restart
+  | earlier
+  | later
+  | back
+  | missed(Miss)
+  | wish(Wish?)
+
+// A value of none lifts the wish, as does a margin of 0.
+pub type Wish = changes(ChangeLimit?) | margin(Margin)
 
 // Which of the open journey's trains was missed, and when the caller really arrives at its station.
 pub data Miss { train: Int? = none, clock: ClockTime? = none }
@@ -35,8 +48,22 @@ pub fn parse(line: Str) -> Command {
     ["details" | "dettagli", word] if word.to_int() is some(number) => :request(:details(number))
     ["verpasst" | "manque" | "perso" | "missed", ..] if parse_miss(words[1..]) is some(miss) =>
       :request(:missed(miss))
+    ["umstiege" | "changements" | "cambi" | "changes", ..] =>
+      :request(:wish(parse_limit(words[1..].join(" "))))
+    ["puffer" | "marge" | "margine" | "margin", ..] =>
+      :request(:wish(parse_margin(words[1..].join(" "))))
     else => :request(:answer(words.join(" ")))
   }
+}
+
+fn is_off(value: Str) -> Bool { value is "aus" | "non" | "no" | "off" }
+
+fn parse_limit(value: Str) -> Wish? {
+  if is_off(value) { :changes(none) } else { :changes(try ChangeLimit.of(try value.to_int())) }
+}
+
+fn parse_margin(value: Str) -> Wish? {
+  if is_off(value) { :margin(0) } else { :margin(try Margin.of(try value.to_int())) }
 }
 
 pub fn parse_miss(words: [Str]) -> Miss? {

@@ -6,6 +6,10 @@ test "each keyword in README.md means the same in all four languages" {
     ("missed|verpasst|manqué|perso", :request(:missed(Miss {}))),
     ("back|zurück|zurueck|retour|indietro", :request(:back)),
     ("new|neu|nouveau|nuovo", :request(:restart)),
+    ("changes 1|umstiege 1|changements 1|cambi 1", :request(:wish(:changes(1)))),
+    ("changes off|umstiege aus|changements non|cambi no", :request(:wish(:changes(none)))),
+    ("margin 10|puffer 10|marge 10|margine 10", :request(:wish(:margin(10)))),
+    ("margin off|puffer aus|marge non|margine no|margin 0", :request(:wish(:margin(0)))),
     ("language fr|sprache fr|langue fr|lingua fr", :language(:fr)),
     ("quit|ende|fin|fine", :quit),
     ("help|?", :help(:en)),

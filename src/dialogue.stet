@@ -1,23 +1,28 @@
 // The course of an inquiry. Nothing here knows which language the caller reads.
 part dialogue/meaning
 
-import ./command { Miss, Request }
+import ./command { Miss, Request, Wish }
 import ./journey { Journey, Route }
 import ./listing { Query }
 import ./names
 import ./replan
-import ./results { Results }
+import ./results { Anchor, Results }
 import ./swiss_time { ClockTime, Instant }
 import ./timetable { StationId, Timetable }
 import ./travel_time
+import ./wishes { Wishes }
 
 pub type Stage = station(StationQuestion) | time(Route) | results(Results, View)
 
 pub type View = list | details(Journey) | which_missed(Journey, ClockTime?)
 
 // Asks for the origin, or for the destination once the origin is known. `choices` has the stations
-// that the last answer may have meant.
-pub data StationQuestion { origin: StationId? = none, choices: List<StationId> = [] }
+// that the last answer may have meant. `wishes` has those that last for the call.
+pub data StationQuestion {
+  origin: StationId? = none,
+  choices: List<StationId> = [],
+  wishes: Wishes,
+}
 
 pub type Problem =
   | unknown_station
@@ -25,14 +30,35 @@ pub type Problem =
   | no_such_number
   | unknown_time
   | outside_timetable
-  | no_connection
+  | after_timetable(Wishes)
+  | no_connection(Wishes)
   | no_earlier
   | no_later
   | no_results_yet
   | no_open_journey
   | unknown_command
+  | no_stations_yet
+  | bad_wish
 
-pub fn Stage.first() -> Stage { :station(StationQuestion {}) }
+pub fn Stage.first() -> Stage { :station(StationQuestion { wishes: Wishes {} }) }
+
+// Returns none until both stations are known.
+fn Stage.route(self) -> Route? {
+  match self {
+    :station(_) => none
+    :time(route) => route
+    :results(results, _) => results.query.route
+  }
+}
+
+// The wishes in force.
+pub fn Stage.wishes(self) -> Wishes {
+  match self {
+    :station(question) => question.wishes
+    :time(route) => route.wishes
+    :results(results, _) => results.query.route.wishes
+  }
+}
 
 pub spec fn Stage.is_sound(self, timetable: Timetable) -> Bool {
   match self {
@@ -54,8 +80,9 @@ pub fn Stage.after(self, timetable: Timetable, request: Request, now: Instant) -
   }
 
   match (self, request) {
-    (_, :restart) => Stage.first()
+    (_, :restart) => ask_station(origin: none, wishes: @wishes())
     (_, :back) => @previous()
+    (_, :wish(wish)) => @after_wish(timetable, wish)
     (:station(question), :answer(text)) => question.answered(timetable, text)
     (:time(route), :answer(text)) => :results(search(timetable, route, text, now), :list)
     (:results(results, :which_missed(journey, clock)), :answer(text)) => {
@@ -77,14 +104,15 @@ pub fn Stage.after(self, timetable: Timetable, request: Request, now: Instant) -
   }
 }
 
+fn ask_station(origin: StationId?, wishes: Wishes) -> Stage {
+  :station(StationQuestion { origin, wishes })
+}
+
 fn Stage.previous(self) -> Stage {
   match self {
-    :station(StationQuestion { origin, choices }) => if choices.is_empty() {
-      Stage.first()
-    } else {
-      :station(StationQuestion { origin })
-    }
-    :time(route) => :station(StationQuestion { origin: route.origin })
+    :station(StationQuestion { origin, choices, wishes }) =>
+      ask_station(if choices.is_empty() { none } else { origin }, wishes)
+    :time(route) => ask_station(route.origin, route.wishes)
     :results(results, :list) => :time(Route { ..results.query.route, after: none })
     :results(results, :details(_)) => :results(results, :list)
     :results(results, :which_missed(journey, _)) => :results(results, :details(journey))
@@ -111,15 +139,15 @@ fn StationQuestion.answered(self, timetable: Timetable, text: Str) -> Stage {
 
   match names.look_up(timetable.stations, text) {
     :found(station) => @chosen(station)
-    :unsure(choices) => :station(StationQuestion { origin: @origin, choices })
+    :unsure(choices) => :station(StationQuestion { origin: @origin, choices, wishes: @wishes })
     :unknown => fail Problem.unknown_station
   }
 }
 
 fn StationQuestion.chosen(self, station: StationId) -> Stage {
-  origin = @origin else return :station(StationQuestion { origin: station })
+  origin = @origin else return ask_station(station, @wishes)
   if station == origin { fail Problem.same_station }
-  :time(Route { origin, destination: station })
+  :time(Route { origin, destination: station, wishes: @wishes })
 }
 
 // Callers count from 1.
@@ -133,20 +161,44 @@ fn search(timetable: Timetable, route: Route, text: Str, now: Instant) -> Result
   claim if fails problem { refuses_time(timetable, route, text, now, problem) }
 
   anchor = travel_time.parse(text, now) else fail Problem.unknown_time
-  day = swiss_time.date_at(anchor.time())
-  if day < timetable.period.first { fail Problem.outside_timetable }
+  if swiss_time.date_at(anchor.time()) < timetable.period.first { fail Problem.outside_timetable }
   query = Query { route, not_before: swiss_time.instant_at(timetable.period.first, 0) }
-  results = Results.find(timetable, query, anchor) else fail Problem.no_connection
+  first_page(timetable, query, anchor)
+}
+
+fn first_page(timetable: Timetable, query: Query, anchor: Anchor) -> Results {
+  claim if succeeds { result.is_page_at(timetable, query, anchor) }
+  claim if fails problem { finds_nothing(timetable, query, anchor, problem) }
+
+  results =
+    Results.find(timetable, query, anchor) else fail Problem.no_connection(query.route.wishes)
 
   // The last day's night trains run on after the timetable ends. Without one of those, a search by
   // arrival would offer an earlier day's journeys as the last that arrive in time.
+  day = swiss_time.date_at(anchor.time())
   if anchor is :arrive_by(_)
       and day > timetable.period.last
       and swiss_time.date_at(results.last().arrival()) != day {
-    fail Problem.outside_timetable
+    fail Problem.after_timetable(query.route.wishes)
   }
 
   results
+}
+
+fn Stage.after_wish(self, timetable: Timetable, wish: Wish?) -> Stage {
+  claim if succeeds { answers_wish(timetable, self, wish, result) }
+  claim if fails problem { refuses_wish(timetable, self, wish, problem) }
+
+  route = @route() else fail Problem.no_stations_yet
+  var wishes = route.wishes
+  match wish else fail Problem.bad_wish {
+    :changes(limit) => wishes.changes = limit
+    :margin(minutes) => wishes.margin = minutes
+  }
+
+  wished = Route { ..route, wishes }
+  :results(results, _) = self else return :time(wished)
+  :results(first_page(timetable, Query { ..results.query, route: wished }, results.anchor), :list)
 }
 
 fn after_miss(timetable: Timetable, results: Results, journey: Journey, miss: Miss) -> Stage {
@@ -171,8 +223,5 @@ fn after_miss(timetable: Timetable, results: Results, journey: Journey, miss: Mi
 
   missed = index_of(miss.train else trains, trains)
   query = replan.query_after_miss(timetable, results.query.route, journey, missed, miss.clock)
-  :results(
-    Results.find(timetable, query, :leave_from(query.not_before)) else fail Problem.no_connection,
-    :list,
-  )
+  :results(first_page(timetable, query, :leave_from(query.not_before)), :list)
 }

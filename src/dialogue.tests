@@ -1,7 +1,6 @@
 import random
 import ./journey { Leg }
 import ./model { Outline, Railway, Start, day_zero, outline }
-import ./wishes { Wishes }
 
 fn this_and_later_pages(built: Timetable, results: Results) -> List<Outline> {
   next = results.later(built) else return results.page.map(outline)
@@ -43,7 +42,7 @@ fn check_misses(seed: u64, first_wishes: Wishes) {
       ).filter(one => one.departure > gone)
       clock: ClockTime? = if gives_time { start.time.floor_mod(1440) } else { none }
       next = after_miss(built, results, journey, Miss { train: missed + 1, clock }) catch problem {
-        expect problem == :no_connection and expected.is_empty()
+        expect problem == :no_connection(wishes) and expected.is_empty()
         break
       }
 

@@ -18,7 +18,12 @@ pub fn Anchor.time(self) -> Int {
   }
 }
 
-pub type Results { pub readonly query: Query, pub readonly page: List<Journey> } where page.size > 0
+// `anchor` is the moment that the traveler asked for, whichever page they have turned to since.
+pub type Results {
+  pub readonly query: Query,
+  pub readonly anchor: Anchor,
+  pub readonly page: List<Journey>,
+} where page.size > 0
 
 pub fn Results.last(self) -> read Journey { @page[@page.size - 1] }
 
@@ -136,7 +141,7 @@ fn page_until(timetable: Timetable, query: Query, deadline: Int) -> List<Journey
 }
 
 pub spec fn Results.is_page_at(self, timetable: Timetable, query: Query, anchor: Anchor) -> Bool {
-  @query == query and @is_sound(timetable) and match anchor {
+  @query == query and @anchor == anchor and @is_sound(timetable) and match anchor {
     :leave_from(start) =>
       begins_at(timetable, query, @page, start) and fills_forward(timetable, query, @page)
     :arrive_by(deadline) =>
@@ -165,12 +170,14 @@ pub fn Results.find(timetable: Timetable, query: Query, anchor: Anchor) -> Resul
     :arrive_by(deadline) => page_until(timetable, query, deadline)
   }
 
-  if page.is_empty() { none } else { Results { query, page } }
+  if page.is_empty() { none } else { Results { query, anchor, page } }
 }
 
 // This page carries on just where `previous` ends, so no journey is skipped or repeated.
 pub spec fn Results.follows(self, timetable: Timetable, previous: Results) -> Bool {
-  @query == previous.query and are_neighbors(timetable, @query, previous.last(), @page[0])
+  @query == previous.query
+    and @anchor == previous.anchor
+    and are_neighbors(timetable, @query, previous.last(), @page[0])
 }
 
 pub fn Results.later(self, timetable: Timetable) -> Results? {
@@ -182,7 +189,8 @@ pub fn Results.later(self, timetable: Timetable) -> Results? {
 
   claim if result is none { is_last(timetable, @query, @last()) }
 
-  Results.find(timetable, @query, :leave_from(@last().departure() + 1))
+  next = try Results.find(timetable, @query, :leave_from(@last().departure() + 1))
+  Results { ..next, anchor: @anchor }
 }
 
 pub fn Results.earlier(self, timetable: Timetable) -> Results? {
@@ -200,7 +208,8 @@ pub fn Results.earlier(self, timetable: Timetable) -> Results? {
     }
   }
 
-  Results.find(timetable, @query, :arrive_by(@page[0].arrival() - 1))
+  previous = try Results.find(timetable, @query, :arrive_by(@page[0].arrival() - 1))
+  Results { ..previous, anchor: @anchor }
 }
 
 spec fn have_same_times(one: Journey, other: Journey) -> Bool {

@@ -1,5 +1,5 @@
 // Everything that the server says, in each language.
-part wording/help, wording/journeys
+part wording/help, wording/journeys, wording/wishes
 
 import ./dialogue { Problem, Stage, StationQuestion }
 import ./journey { Route }
@@ -53,9 +53,9 @@ fn Voice.route(self, route: Route) -> Text {
 pub fn Voice.screen(self, stage: Stage) -> Reply {
   (status, lines): (Status, List<Text>) = match stage {
     :station(question) => @station_question(question)
-    :time(route) => (:which_time, [@route(route)])
+    :time(route) => (:which_time, [@route(route)] + @wishes_line(route.wishes))
     :results(results, :list) => (:list, @list(results))
-    :results(_, :details(journey)) => (:details, @details(journey))
+    :results(_, :details(journey)) => (:details, @details(journey, stage.wishes()))
     :results(_, :which_missed(journey, _)) => (:which_train, @boardings(journey))
   }
 
@@ -63,7 +63,7 @@ pub fn Voice.screen(self, stage: Stage) -> Reply {
 }
 
 fn Voice.station_question(self, question: StationQuestion) -> (Status, List<Text>) {
-  StationQuestion { origin, choices } = question
+  StationQuestion { origin, choices, .. } = question
   if not choices.is_empty() {
     return (
       :which_station,
@@ -118,16 +118,17 @@ fn Voice.prompt(self, stage: Stage) -> Text {
 
 pub fn Voice.refusal(self, problem: Problem, stage: Stage) -> Reply {
   status: Status = match problem {
-    :outside_timetable | :no_connection | :no_earlier | :no_later => :nothing_found
-    :unknown_station | :same_station | :no_such_number | :unknown_time | :unknown_command =>
-      :not_understood
-    :no_results_yet | :no_open_journey => :not_now
+    :outside_timetable | :after_timetable(_) | :no_connection(_) | :no_earlier | :no_later =>
+      :nothing_found
+    :unknown_station | :same_station | :no_such_number | :unknown_time | :unknown_command
+      | :bad_wish => :not_understood
+    :no_results_yet | :no_open_journey | :no_stations_yet => :not_now
   }
 
-  Reply { status, lines: [@problem(problem), @prompt(stage)] }
+  Reply { status, lines: [@problem(problem, stage.wishes()), @prompt(stage)] }
 }
 
-fn Voice.problem(self, problem: Problem) -> Text {
+fn Voice.problem(self, problem: Problem, in_force: Wishes) -> Text {
   match problem {
     :unknown_station => @say(
       "Dieser Bahnhof ist unbekannt.",
@@ -171,25 +172,44 @@ fn Voice.problem(self, problem: Problem) -> Text {
       "Apra prima il suo collegamento.",
       "Open your journey first.",
     )
+    :no_stations_yet => @say(
+      "Nennen Sie zuerst Start und Ziel.",
+      "Indiquez d'abord le départ et la destination.",
+      "Indichi prima la partenza e la destinazione.",
+      "Name your origin and destination first.",
+    )
+    :bad_wish => @say(
+      "Der Wert fehlt oder ist ungültig. (umstiege 0-9 | puffer 0-60, oder aus)",
+      "La valeur manque ou n'est pas valable. (changements 0-9 | marge 0-60, ou non)",
+      "Il valore manca o non è valido. (cambi 0-9 | margine 0-60, oppure no)",
+      "The value is missing or isn't valid. (changes 0-9 | margin 0-60, or off)",
+    )
     :no_earlier => @say(
-      "Keine frühere Verbindung.",
-      "Aucune relation plus tôt.",
-      "Nessun collegamento precedente.",
-      "There is no earlier journey.",
-    )
+      "Keine frühere Verbindung",
+      "Aucune relation plus tôt",
+      "Nessun collegamento precedente",
+      "There is no earlier journey",
+    ) + "{@that_meets(in_force)}."
     :no_later => @say(
-      "Keine spätere Verbindung.",
-      "Aucune relation plus tard.",
-      "Nessun collegamento successivo.",
-      "There is no later journey.",
-    )
+      "Keine spätere Verbindung",
+      "Aucune relation plus tard",
+      "Nessun collegamento successivo",
+      "There is no later journey",
+    ) + "{@that_meets(in_force)}."
     :outside_timetable => @validity()
-    :no_connection => @say(
-      "Keine Verbindung. ",
-      "Aucune relation. ",
-      "Nessun collegamento. ",
-      "There is no connection. ",
-    ) + @validity()
+    :after_timetable(tried) if tried == Wishes {} => @validity()
+    :after_timetable(tried) => @say(
+      "An diesem Tag keine Verbindung",
+      "Ce jour-là, aucune relation",
+      "Quel giorno, nessun collegamento",
+      "On that day, there is no connection",
+    ) + "{@that_meets(tried)}. {@validity()}"
+    :no_connection(tried) => @say(
+      "Keine Verbindung",
+      "Aucune relation",
+      "Nessun collegamento",
+      "There is no connection",
+    ) + "{@that_meets(tried)}. {@validity()}"
   }
 }
 

@@ -13,8 +13,9 @@ pub spec fn is_answer(
   next: Stage,
 ) -> Bool {
   match (stage, request) {
-    (_, :restart) => asks_station(next, origin: none)
+    (_, :restart) => asks_station(next, none, stage.wishes())
     (_, :back) => is_step_back(stage, next)
+    (_, :wish(wish)) => answers_wish(timetable, stage, wish, next)
     (:station(question), :answer(text)) => answers_station(timetable, question, text, next)
     (:time(route), :answer(text)) =>
       next is :results(found, :list) and answers_time(timetable, route, text, now, found)
@@ -37,27 +38,36 @@ pub spec fn is_answer(
   }
 }
 
-spec fn asks_station(stage: Stage, origin: StationId?) -> Bool {
-  stage is :station(question) and question.origin == origin and question.choices.size == 0
+// The limit and the margin last for the call.
+spec fn asks_station(stage: Stage, origin: StationId?, wishes: Wishes) -> Bool {
+  stage is :station(question)
+    and question.origin == origin
+    and question.choices.size == 0
+    and question.wishes.changes == wishes.changes
+    and question.wishes.margin == wishes.margin
 }
 
 spec fn is_step_back(stage: Stage, next: Stage) -> Bool {
   match stage {
-    :station(question) =>
-      asks_station(next, if question.choices.size > 0 { question.origin } else { none })
-    :time(route) => asks_station(next, route.origin)
+    :station(question) => asks_station(
+      next,
+      if question.choices.size > 0 { question.origin } else { none },
+      question.wishes,
+    )
+    :time(route) => asks_station(next, route.origin, route.wishes)
     :results(results, :list) =>
-      asks_time(next, results.query.route.origin, results.query.route.destination)
+      asks_time(next, results.query.route.origin, results.query.route.destination, stage.wishes())
     :results(results, :details(_)) => next == :results(results, :list)
     :results(results, :which_missed(journey, _)) => next == :results(results, :details(journey))
   }
 }
 
-spec fn asks_time(stage: Stage, origin: StationId, destination: StationId) -> Bool {
+spec fn asks_time(stage: Stage, origin: StationId, destination: StationId, wishes: Wishes) -> Bool {
   stage is :time(route)
     and route.origin == origin
     and route.destination == destination
     and route.after is none
+    and route.wishes == wishes
 }
 
 // The caller gave the number of one of the choices, or a name that could mean no other station.
@@ -77,11 +87,12 @@ spec fn answers_station(
 ) -> Bool {
   if text.size == 0 { return next == :station(question) }
   match (question.origin, picked_station(timetable, question, text)) {
-    (none, some(origin)) => asks_station(next, origin)
+    (none, some(origin)) => asks_station(next, origin, question.wishes)
     (some(origin), some(destination)) =>
-      origin != destination and asks_time(next, origin, destination)
+      origin != destination and asks_time(next, origin, destination, question.wishes)
     (_, none) => next is :station(again)
       and again.origin == question.origin
+      and again.wishes == question.wishes
       and names.look_up(timetable.stations, text) == :unsure(again.choices)
   }
 }
@@ -99,6 +110,25 @@ spec fn answers_time(
 ) -> Bool {
   travel_time.parse(text, now) is some(anchor)
     and found.is_page_at(timetable, whole_list(timetable, route), anchor)
+}
+
+// The stage's route, with this wish in place of the earlier one of its kind.
+spec fn wished_route(stage: Stage, wish: Wish?) -> Route? {
+  route = try stage.route()
+  wishes = match try wish {
+    :changes(changes) => Wishes { ..route.wishes, changes }
+    :margin(margin) => Wishes { ..route.wishes, margin }
+  }
+
+  Route { ..route, wishes }
+}
+
+// The server asks when again, or repeats the search with nothing changed but the wish.
+spec fn answers_wish(timetable: Timetable, stage: Stage, wish: Wish?, next: Stage) -> Bool {
+  route = wished_route(stage, wish) else return false
+  :results(results, _) = stage else return next == :time(route)
+  next is :results(found, :list)
+    and found.is_page_at(timetable, Query { ..results.query, route }, results.anchor)
 }
 
 spec fn opens(results: Results, number: Int, next: Stage) -> Bool {
@@ -155,6 +185,7 @@ pub spec fn is_reason(
 ) -> Bool {
   match (stage, request) {
     (_, :restart | :back) => false
+    (_, :wish(wish)) => refuses_wish(timetable, stage, wish, problem)
     (:station(question), :answer(text)) => refuses_station(timetable, question, text, problem)
     (:time(route), :answer(text)) => refuses_time(timetable, route, text, now, problem)
     (:station(_) | :time(_), _) => problem == :no_results_yet
@@ -207,13 +238,35 @@ spec fn refuses_time(
   problem: Problem,
 ) -> Bool {
   anchor = travel_time.parse(text, now) else return problem == :unknown_time
-  day = swiss_time.date_at(anchor.time())
+  if problem == :outside_timetable {
+    return swiss_time.date_at(anchor.time()) < timetable.period.first
+  }
+
+  finds_nothing(timetable, whole_list(timetable, route), anchor, problem)
+}
+
+// The refusal names the wishes that were tried.
+spec fn finds_nothing(
+  timetable: Timetable,
+  query: Query,
+  anchor: Anchor,
+  problem: Problem,
+) -> Bool {
   match problem {
-    :outside_timetable =>
-      day < timetable.period.first or (day > timetable.period.last and anchor is :arrive_by(_))
-    :no_connection => has_no_connection(timetable, whole_list(timetable, route), anchor)
+    :after_timetable(wishes) => wishes == query.route.wishes
+      and anchor is :arrive_by(deadline)
+      and swiss_time.date_at(deadline) > timetable.period.last
+    :no_connection(wishes) =>
+      wishes == query.route.wishes and has_no_connection(timetable, query, anchor)
     else => false
   }
+}
+
+spec fn refuses_wish(timetable: Timetable, stage: Stage, wish: Wish?, problem: Problem) -> Bool {
+  if stage is :station(_) { return problem == :no_stations_yet }
+  route = wished_route(stage, wish) else return problem == :bad_wish
+  stage is :results(results, _)
+    and finds_nothing(timetable, Query { ..results.query, route }, results.anchor, problem)
 }
 
 spec fn refuses_miss(
@@ -226,5 +279,6 @@ spec fn refuses_miss(
   missed = missed_leg(results.query.route, journey, miss)
     else return miss.train is some(number) and refuses_number(number, journey.legs.size, problem)
   query = replan.query_after_miss(timetable, results.query.route, journey, missed, miss.clock)
-  problem == :no_connection and has_no_connection(timetable, query, :leave_from(query.not_before))
+  problem == :no_connection(query.route.wishes)
+    and has_no_connection(timetable, query, :leave_from(query.not_before))
 }

@@ -68,7 +68,7 @@ fn Voice.list(self, results: Results) -> List<Text> {
   route = results.query.route
   var heading: List<Text> = [@route(route)]
   if route.after is some(late) { heading.push(@replanned_note(route.origin, late.time)) }
-  heading + columns(rows)
+  heading + @wishes_line(route.wishes) + columns(rows)
 }
 
 // Says which arrival the new plan assumes, so that the caller can see if it's wrong.
@@ -96,7 +96,7 @@ fn Voice.boardings(self, journey: Journey) -> List<Text> {
   columns(rows)
 }
 
-fn Voice.details(self, journey: Journey) -> List<Text> {
+fn Voice.details(self, journey: Journey, wishes: Wishes) -> List<Text> {
   summary: List<Text> = [
     @route(Route { origin: journey.origin(), destination: journey.destination() }),
     @date(date_at(journey.departure())),
@@ -116,9 +116,12 @@ fn Voice.details(self, journey: Journey) -> List<Text> {
   }
 
   stops = columns(rows)
-  var lines: List<Text> = [summary.join(", ")]
+  var lines: List<Text> = [summary.join(", ")] + @wishes_line(wishes)
   for index, leg in journey.legs {
-    if index > 0 { lines.push("   {@wait(journey.legs[index - 1], leg)}") }
+    if index > 0 {
+      lines.push("   {@wait(journey.legs[index - 1], leg, wishes.margin)}")
+    }
+
     lines.push("{index + 1}  {@train(leg)}{@start_day_note(leg)}")
     lines.push("   {stops[2 * index]}")
     lines.push("   {stops[2 * index + 1]}")
@@ -145,14 +148,15 @@ fn Voice.start_day_note(self, leg: Leg) -> Text {
   " ({label} {@date(leg.run.day)})"
 }
 
-fn Voice.wait(self, off: Leg, onto: Leg) -> Text {
+fn Voice.wait(self, off: Leg, onto: Leg, margin: Int) -> Text {
   station = @timetable.stations[off.to.station()]
   needed = duration(station.transfer_time(off.to.platform.hall, onto.from.platform.hall))
   wait = duration(onto.departure() - off.arrival())
-  @say(
+  change = @say(
     "Umsteigen: {wait} Wartezeit, davon {needed} für den Wechsel",
     "Correspondance : {wait} d'attente, dont {needed} pour changer",
     "Coincidenza: {wait} di attesa, di cui {needed} per il cambio",
     "Change: {wait} wait, including {needed} for the transfer",
   )
+  if margin == 0 { change } else { "{change} {@say("und", "et", "e", "and")} {@margin(margin)}" }
 }

@@ -1,0 +1,107 @@
+// Whole calls in which the traveler states wishes.
+import ./caller { Caller }
+
+// Returns the wishes that the reply to the last of the lines shows, in English.
+fn wishes_after(edit caller: Caller, lines: Str) -> Text? {
+  reply = caller.say(lines)
+  expect reply.status.code < 400
+  (try reply.lines.first_where(line => line.starts_with("Wishes: "))).trim_prefix("Wishes: ")
+}
+
+test "a limit on changes lists slower journeys, and one that can't be met is refused" {
+  var caller = Caller("en|Montreux|Basel SBB")
+  fastest = caller.say("3.3.2027 18:00")
+  expect fastest.lines[1].contains("18:49 → 21:56") and fastest.lines[1].contains("2 changes")
+  expect caller.offers("changes 1") == [
+    "Wed 2027-03-03 18:12 → 22:01",
+    "Wed 2027-03-03 19:12 → 23:01",
+    "Wed 2027-03-03 23:12 → 08:01+1",
+    "Thu 2027-03-04 06:12 → 10:01",
+  ]
+
+  limited = caller.say("")
+  expect limited.lines[1] == "Wishes: at most 1 change"
+  expect limited.lines[2..6].all(line => line.contains(" 1 change "))
+  expect caller.say("changes 0")
+    .encode()
+    .starts_with("450-There is no connection that meets these wishes: at most 0 changes. ")
+  expect caller.say("") == limited
+  expect caller.say("cambi no") == fastest
+}
+
+test "a margin holds for a search by departure or by arrival" {
+  var caller = Caller("en|Genève|Chur|3.3.2027 09:00")
+  expect caller.offers("margin 1")[0] == "Wed 2027-03-03 09:41 → 13:52"
+  expect caller.offers("margin 2")[0] == "Wed 2027-03-03 09:41 → 14:52"
+  expect caller.offers("back|arrive 3.3.2027 15:00")[3] == "Wed 2027-03-03 09:41 → 14:52"
+  expect caller.offers("margin 0")[3] == "Wed 2027-03-03 10:41 → 14:52"
+  expect wishes_after(edit caller, "") is none
+}
+
+test "after a miss, the margin comes before the first train only if a train brought the traveler" {
+  var caller = Caller("en|Genève|Chur|margin 10|3.3.2027 09:00")
+  expect caller.say("1").encode().contains("dep.  13:38  Zurich Main Station")
+
+  (clock, first) = each(("14:18", "14:38"), ("14:19", "15:38"))
+  expect caller.offers("missed 2 {clock}")[0].starts_with("Wed 2027-03-03 {first}")
+  expect caller.offers("new|Bern|Thun|3.3.2027 09:00|1|missed 09:30")[0]
+    == "Wed 2027-03-03 09:34 → 09:52"
+  expect wishes_after(edit caller, "") == "10 min margin"
+}
+
+test "the only direct train is found, though it's months away" {
+  var caller = Caller("en|Zermatt|St. Moritz|changes 0")
+  expect caller.offers("3.3.2027 08:00")[0] == "Sat 2027-05-08 08:52 → 16:37"
+  expect caller.say("earlier").lines[0]
+    == "There is no earlier journey that meets these wishes: at most 0 changes."
+}
+
+test "a wish shows the first page of the same moment, from any screen and however late" {
+  when = each("now", "09:00", "tomorrow", "arrive 18:00")
+  var caller = Caller("en|Bern|St. Moritz|{when}"), early = Caller("en|Bern|St. Moritz|margin 5")
+  _ = caller.say(each("later|later", "earlier|2", "1|missed"))
+  caller.now = "2027-01-09 23:00"
+  expect caller.say("margin 5") == early.say(when)
+}
+
+test "the limit and the margin last for the call, and a new value replaces the old" {
+  var caller = Caller("en|Bern|Chur|changes 3|margin 5|changes 9|margin 60")
+  steps = each("now|later|1", "now|back", "back|Basel|back|back|Zug|Basel|1", "now|new|Bern|Thun")
+  expect wishes_after(edit caller, steps) == "at most 9 changes, 60 min margin"
+}
+
+test "a wish that none of the last night's trains meets is refused, and named" {
+  var caller = Caller("en|Thun|Olten|arrive 2027-12-12 02:14")
+  expect caller.say("changes 0")
+    .encode()
+    .starts_with(
+      "450-On that day, there is no connection that meets these wishes: at most 0 changes. "
+    )
+}
+
+test "a wish comes too soon until both stations are known" {
+  var caller = Caller(each("en", "en|Bern", "en|Bern|Basel", "en|Bern|Thun|back"))
+  before = copy caller.session
+  for line in ["margin 5", "changes off", "changes x"] {
+    expect caller.say(line).status.code == 503 and caller.session == before
+  }
+}
+
+test "a missing or bad value is refused, and changes nothing" {
+  var caller = Caller(each("en|Bern|Thun", "en|Bern|Thun|margin 5|now|later|2"))
+  before = copy caller.session
+  for line in [
+    "changes",
+    "changes 10",
+    "changes -1",
+    "changes 1 2",
+    "margin",
+    "margin 61",
+    "margin -1",
+    "margin x",
+    "margin 1 h",
+    "margin 99999999999999999999",
+  ] {
+    expect caller.say(line).status.code == 500 and caller.session == before
+  }
+}
