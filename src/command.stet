@@ -18,7 +18,7 @@ pub type Request =
   | wish(Wish?)
 
 // A value of none lifts the wish, as does a margin of 0.
-pub type Wish = changes(ChangeLimit?) | margin(Margin)
+pub type Wish = via(Text?) | changes(ChangeLimit?) | margin(Margin)
 
 // Which of the open journey's trains was missed, and when the caller really arrives at its station.
 pub data Miss { train: Int? = none, clock: ClockTime? = none }
@@ -48,6 +48,7 @@ pub fn parse(line: Str) -> Command {
     ["details" | "dettagli", word] if word.to_int() is some(number) => :request(:details(number))
     ["verpasst" | "manque" | "perso" | "missed", ..] if parse_miss(words[1..]) is some(miss) =>
       :request(:missed(miss))
+    ["via" | "uber" | "ueber" | "par", ..] => :request(:wish(parse_via(words[1..].join(" "))))
     ["umstiege" | "changements" | "cambi" | "changes", ..] =>
       :request(:wish(parse_limit(words[1..].join(" "))))
     ["puffer" | "marge" | "margine" | "margin", ..] =>
@@ -57,6 +58,11 @@ pub fn parse(line: Str) -> Command {
 }
 
 fn is_off(value: Str) -> Bool { value is "aus" | "non" | "no" | "off" }
+
+fn parse_via(value: Str) -> Wish? {
+  if value.is_empty() { return none }
+  if is_off(value) { :via(none) } else { :via(value) }
+}
 
 fn parse_limit(value: Str) -> Wish? {
   if is_off(value) { :changes(none) } else { :changes(try ChangeLimit.of(try value.to_int())) }

@@ -6,6 +6,11 @@ test "each keyword in README.md means the same in all four languages" {
     ("missed|verpasst|manqué|perso", :request(:missed(Miss {}))),
     ("back|zurück|zurueck|retour|indietro", :request(:back)),
     ("new|neu|nouveau|nuovo", :request(:restart)),
+    (
+      "via St. Gallen|über st. gallen|ueber st. gallen|par st.  gallen",
+      :request(:wish(:via("st. gallen"))),
+    ),
+    ("via off|über aus|par non|via no", :request(:wish(:via(none)))),
     ("changes 1|umstiege 1|changements 1|cambi 1", :request(:wish(:changes(1)))),
     ("changes off|umstiege aus|changements non|cambi no", :request(:wish(:changes(none)))),
     ("margin 10|puffer 10|marge 10|margine 10", :request(:wish(:margin(10)))),

@@ -12,7 +12,12 @@ import ./timetable { StationId, Timetable }
 import ./travel_time
 import ./wishes { Wishes }
 
-pub type Stage = station(StationQuestion) | time(Route) | results(Results, View)
+// `which_via` asks which station was meant as the via, and keeps the screen that the caller was on.
+pub type Stage =
+  | station(StationQuestion)
+  | time(Route)
+  | results(Results, View)
+  | which_via(choices: List<StationId>, behind: Stage)
 
 pub type View = list | details(Journey) | which_missed(Journey, ClockTime?)
 
@@ -39,6 +44,8 @@ pub type Problem =
   | unknown_command
   | no_stations_yet
   | bad_wish
+  | via_at_end
+  | already_there
 
 pub fn Stage.first() -> Stage { :station(StationQuestion { wishes: Wishes {} }) }
 
@@ -48,6 +55,7 @@ fn Stage.route(self) -> Route? {
     :station(_) => none
     :time(route) => route
     :results(results, _) => results.query.route
+    :which_via(_, behind) => behind.route()
   }
 }
 
@@ -57,6 +65,7 @@ pub fn Stage.wishes(self) -> Wishes {
     :station(question) => question.wishes
     :time(route) => route.wishes
     :results(results, _) => results.query.route.wishes
+    :which_via(_, behind) => behind.wishes()
   }
 }
 
@@ -66,6 +75,7 @@ pub spec fn Stage.is_sound(self, timetable: Timetable) -> Bool {
     :results(results, :list) => results.is_sound(timetable)
     :results(results, :details(journey) | :which_missed(journey, _)) =>
       results.is_sound(timetable) and results.page.has(journey)
+    :which_via(_, behind) => behind.is_sound(timetable)
   }
 }
 
@@ -82,6 +92,12 @@ pub fn Stage.after(self, timetable: Timetable, request: Request, now: Instant) -
   match (self, request) {
     (_, :restart) => ask_station(origin: none, wishes: @wishes())
     (_, :back) => @previous()
+    (:which_via(choices, behind), :answer(text)) => if text.is_empty() {
+      self
+    } else {
+      behind.after_via(timetable, choices, text)
+    }
+    (:which_via(_, behind), _) => behind.after(timetable, request, now)
     (_, :wish(wish)) => @after_wish(timetable, wish)
     (:station(question), :answer(text)) => question.answered(timetable, text)
     (:time(route), :answer(text)) => :results(search(timetable, route, text, now), :list)
@@ -104,8 +120,9 @@ pub fn Stage.after(self, timetable: Timetable, request: Request, now: Instant) -
   }
 }
 
+// The via is forgotten, since it belongs to one pair of stations.
 fn ask_station(origin: StationId?, wishes: Wishes) -> Stage {
-  :station(StationQuestion { origin, wishes })
+  :station(StationQuestion { origin, wishes: Wishes { ..wishes, via: none } })
 }
 
 fn Stage.previous(self) -> Stage {
@@ -116,6 +133,7 @@ fn Stage.previous(self) -> Stage {
     :results(results, :list) => :time(Route { ..results.query.route, after: none })
     :results(results, :details(_)) => :results(results, :list)
     :results(results, :which_missed(journey, _)) => :results(results, :details(journey))
+    :which_via(_, behind) => behind
   }
 }
 
@@ -128,16 +146,21 @@ fn details_of(results: Results, number: Int) -> View {
   :details(results.page[index_of(number, results.page.size)])
 }
 
+// `text` is a name, or the number of one of the `choices` that were offered.
+fn station_meant(timetable: Timetable, choices: [StationId], text: Str) -> names.Lookup {
+  if text.to_int() is some(number) and not choices.is_empty() {
+    return :found(choices[index_of(number, choices.size)])
+  }
+
+  names.look_up(timetable.stations, text)
+}
+
 fn StationQuestion.answered(self, timetable: Timetable, text: Str) -> Stage {
   claim if succeeds { answers_station(timetable, self, text, result) }
   claim if fails problem { refuses_station(timetable, self, text, problem) }
 
   if text.is_empty() { return :station(self) }
-  if text.to_int() is some(number) and not @choices.is_empty() {
-    return @chosen(@choices[index_of(number, @choices.size)])
-  }
-
-  match names.look_up(timetable.stations, text) {
+  match station_meant(timetable, @choices, text) {
     :found(station) => @chosen(station)
     :unsure(choices) => :station(StationQuestion { origin: @origin, choices, wishes: @wishes })
     :unknown => fail Problem.unknown_station
@@ -189,12 +212,35 @@ fn Stage.after_wish(self, timetable: Timetable, wish: Wish?) -> Stage {
   claim if succeeds { answers_wish(timetable, self, wish, result) }
   claim if fails problem { refuses_wish(timetable, self, wish, problem) }
 
-  route = @route() else fail Problem.no_stations_yet
-  var wishes = route.wishes
+  if self is :station(_) { fail Problem.no_stations_yet }
   match wish else fail Problem.bad_wish {
-    :changes(limit) => wishes.changes = limit
-    :margin(minutes) => wishes.margin = minutes
+    :via(some(name)) => @after_via(timetable, [], name)
+    :via(none) => @with_wishes(timetable, Wishes { ..@wishes(), via: none })
+    :changes(changes) => @with_wishes(timetable, Wishes { ..@wishes(), changes })
+    :margin(margin) => @with_wishes(timetable, Wishes { ..@wishes(), margin })
   }
+}
+
+fn Stage.after_via(self, timetable: Timetable, choices: [StationId], text: Str) -> Stage {
+  claim if succeeds { answers_via(timetable, self, choices, text, result) }
+  claim if fails problem { refuses_via(timetable, self, choices, text, problem) }
+
+  match station_meant(timetable, choices, text) {
+    :found(via) => @with_wishes(timetable, Wishes { ..@wishes(), via })
+    :unsure(stations) => :which_via(stations, self)
+    :unknown => fail Problem.unknown_station
+  }
+}
+
+fn Stage.with_wishes(self, timetable: Timetable, wishes: Wishes) -> Stage {
+  claim if succeeds { takes_wishes(timetable, self, wishes, result) }
+  claim if fails problem { refuses_wishes(timetable, self, wishes, problem) }
+
+  route = @route() else fail Problem.no_stations_yet
+  if wishes.via == route.origin or wishes.via == route.destination { fail Problem.via_at_end }
+
+  // A train can be missed at the destination, on the way to the via.
+  if wishes.via is none and route.origin == route.destination { fail Problem.already_there }
 
   wished = Route { ..route, wishes }
   :results(results, _) = self else return :time(wished)

@@ -50,7 +50,7 @@ test "after a miss, the margin comes before the first train only if a train brou
 }
 
 test "the only direct train is found, though it's months away" {
-  var caller = Caller("en|Zermatt|St. Moritz|changes 0")
+  var caller = Caller("en|Bern|Thun|via Spiez|3.3.2027 09:00|new|Zermatt|St. Moritz|changes 0")
   expect caller.offers("3.3.2027 08:00")[0] == "Sat 2027-05-08 08:52 → 16:37"
   expect caller.say("earlier").lines[0]
     == "There is no earlier journey that meets these wishes: at most 0 changes."
@@ -82,7 +82,7 @@ test "a wish that none of the last night's trains meets is refused, and named" {
 test "a wish comes too soon until both stations are known" {
   var caller = Caller(each("en", "en|Bern", "en|Bern|Basel", "en|Bern|Thun|back"))
   before = copy caller.session
-  for line in ["margin 5", "changes off", "changes x"] {
+  for line in ["margin 5", "changes off", "changes x", "via Olten", "via Basel", "via"] {
     expect caller.say(line).status.code == 503 and caller.session == before
   }
 }
@@ -100,8 +100,107 @@ test "a missing or bad value is refused, and changes nothing" {
     "margin -1",
     "margin x",
     "margin 1 h",
+    "via",
+    "via Xyzzy",
+    "via Berna",
+    "via Thun",
+    "via 1",
     "margin 99999999999999999999",
   ] {
     expect caller.say(line).status.code == 500 and caller.session == before
   }
+}
+
+test "a via is looked up like any station, and kept in another language" {
+  var caller = Caller("en|Lausanne|Zürich HB")
+  expect caller.say("via Bienne").status.code == 312
+  expect caller.offers("3.3.2027 09:00")[0] == "Wed 2027-03-03 09:15 → 11:33"
+  expect caller.say("").lines[2].ends_with(" IC 5") and caller.say("").lines[2].contains("direct")
+
+  details = caller.say("1")
+  expect caller.say("via Freiburg")
+    .encode()
+    .starts_with("320-1  Freiburg (Breisgau)\r\n320-2  Fribourg/Freiburg\r\n320 Which station")
+  expect caller.say("back") == details
+
+  offers = caller.offers("via Freiburg|{each("2", "Friburgo", "Basel|Freiburg|2")}")
+  expect offers[0] == "Wed 2027-03-03 09:20 → 11:27"
+  expect caller.say("").lines[2].ends_with("direct  IC 1")
+
+  italian = caller.say("language it").lines
+  expect italian[1] == "Preferenze: via Friburgo"
+  for index, offer in offers { expect italian[index + 2].contains(offer[15..]) }
+}
+
+test "the question about a via stays through refusals, and back returns to the screen behind it" {
+  screen = each("margin 1", "now|later", "now|2", "now|1|missed 12:55", "now|1|missed 1")
+  var caller = Caller("en|Bern|St. Moritz|changes 2|via Chur|{screen}")
+  before = copy caller.session
+  question = caller.say("via Basel|Freiburg")
+  for answer in ["3", "0", "Xyzzy", "Bern", "changes x"] {
+    expect caller.say(answer).status.code == 500
+  }
+
+  if screen != "margin 1" { expect caller.say("1").status.code == 450 }
+  expect caller.say("?|language fr|language en|") == question
+  _ = caller.say("back")
+  expect caller.session == before
+}
+
+test "a command drops the question about a via, and acts on the screen behind it" {
+  var asked = Caller("en|Bern|Chur|now|1|via Basel"), plain = Caller("en|Bern|Chur|now|1")
+  line = each("later", "details 2", "missed", "margin 5", "via Olten", "via Zürich", "new")
+  expect asked.say(line) == plain.say(line) and asked.session == plain.session
+}
+
+test "wishes hold in any mix, and only the via is forgotten with the stations" {
+  var caller = Caller("en|Genève|Luzern|über Neuenburg")
+  expect caller.offers("3.3.2027 09:00")[0] == "Wed 2027-03-03 09:07 → 13:01"
+  expect caller.say("").lines[2].contains("3 changes")
+  expect caller.offers("changes 2")[0] == "Wed 2027-03-03 09:07 → 13:06"
+  expect caller.offers("margin 25") == [
+    "Wed 2027-03-03 09:41 → 14:53",
+    "Wed 2027-03-03 10:41 → 15:06",
+    "Wed 2027-03-03 11:41 → 16:53",
+    "Wed 2027-03-03 12:41 → 17:06",
+  ]
+
+  refusal = caller.say("changes 1")
+  expect refusal.status.code == 450
+  expect refusal.lines[0].contains("via Neuchâtel, at most 1 change, 25 min margin.")
+  expect wishes_after(edit caller, "back") == "via Neuchâtel, at most 2 changes, 25 min margin"
+  expect wishes_after(edit caller, each("now|new|Bern|Thun", "back|Luzern"))
+    == "at most 2 changes, 25 min margin"
+}
+
+test "a new plan keeps the via until the traveler has been there" {
+  var caller = Caller("en|Genève|Chur|via Neuchâtel")
+  expect caller.offers("3.3.2027 09:00")[0] == "Wed 2027-03-03 09:07 → 14:52"
+
+  var past_via = copy caller
+  expect past_via.offers("1|missed 3")[0] == "Wed 2027-03-03 14:38 → 15:52"
+  expect past_via.say("").lines[0] == "Zurich Main Station → Chur"
+  expect past_via.say("").lines[2].contains("direct")
+  expect wishes_after(edit past_via, "") is none
+
+  expect caller.offers("1|missed 2")[0] == "Wed 2027-03-03 11:15 → 15:52"
+  heading = copy caller.say("").lines[..3]
+  expect heading[0] == "Lausanne → Chur" and heading[2] == "Wishes: via Neuchâtel"
+  expect caller.offers("via off")[0] == "Wed 2027-03-03 10:20 → 13:52"
+  expect caller.say("").lines[..2] == heading[..2]
+  expect caller.say("earlier").status.code == 450
+}
+
+test "a journey may ride through its destination, and a change at the via meets it" {
+  var caller = Caller("en|Bern|Thun|via Spiez")
+  expect caller.offers("3.3.2027 09:00")[0] == "Wed 2027-03-03 09:06 → 10:04"
+  expect caller.say("1|missed").lines[0] == "Spiez → Thun"
+  expect wishes_after(edit caller, "") is none
+}
+
+test "after a miss at the destination, the round trip to the via can't lose its via" {
+  var caller = Caller("en|Brig|Visp|via Zermatt|3.3.2027 09:00|1")
+  expect caller.say("missed 2").lines[0] == "Visp → Visp"
+  expect caller.say("via off").encode().starts_with("500-Without the via, you're already at")
+  expect wishes_after(edit caller, "margin 5") == "via Zermatt, 5 min margin"
 }

@@ -57,6 +57,7 @@ pub fn Voice.screen(self, stage: Stage) -> Reply {
     :results(results, :list) => (:list, @list(results))
     :results(_, :details(journey)) => (:details, @details(journey, stage.wishes()))
     :results(_, :which_missed(journey, _)) => (:which_train, @boardings(journey))
+    :which_via(choices, _) => (:which_station, @numbered(choices))
   }
 
   Reply { status, lines: lines + [@prompt(stage)] }
@@ -64,12 +65,7 @@ pub fn Voice.screen(self, stage: Stage) -> Reply {
 
 fn Voice.station_question(self, question: StationQuestion) -> (Status, List<Text>) {
   StationQuestion { origin, choices, .. } = question
-  if not choices.is_empty() {
-    return (
-      :which_station,
-      List.filled_by(choices.size, index => "{index + 1}  {@station(choices[index])}"),
-    )
-  }
+  if not choices.is_empty() { return (:which_station, @numbered(choices)) }
 
   if origin is some(id) {
     (:which_destination, ["{@station(id)} → …"])
@@ -78,9 +74,13 @@ fn Voice.station_question(self, question: StationQuestion) -> (Status, List<Text
   }
 }
 
+fn Voice.numbered(self, choices: [StationId]) -> List<Text> {
+  List.filled_by(choices.size, index => "{index + 1}  {@station(choices[index])}")
+}
+
 fn Voice.prompt(self, stage: Stage) -> Text {
   match stage {
-    :station(question) if not question.choices.is_empty() => @say(
+    :station(StationQuestion { choices: [_, ..], .. }) | :which_via(..) => @say(
       "Welchen Bahnhof meinen Sie? (Nummer oder Name)",
       "De quelle gare s'agit-il ? (numéro ou nom)",
       "Quale stazione intende? (numero o nome)",
@@ -121,7 +121,7 @@ pub fn Voice.refusal(self, problem: Problem, stage: Stage) -> Reply {
     :outside_timetable | :after_timetable(_) | :no_connection(_) | :no_earlier | :no_later =>
       :nothing_found
     :unknown_station | :same_station | :no_such_number | :unknown_time | :unknown_command
-      | :bad_wish => :not_understood
+      | :bad_wish | :via_at_end | :already_there => :not_understood
     :no_results_yet | :no_open_journey | :no_stations_yet => :not_now
   }
 
@@ -179,10 +179,22 @@ fn Voice.problem(self, problem: Problem, in_force: Wishes) -> Text {
       "Name your origin and destination first.",
     )
     :bad_wish => @say(
-      "Der Wert fehlt oder ist ungültig. (umstiege 0-9 | puffer 0-60, oder aus)",
-      "La valeur manque ou n'est pas valable. (changements 0-9 | marge 0-60, ou non)",
-      "Il valore manca o non è valido. (cambi 0-9 | margine 0-60, oppure no)",
-      "The value is missing or isn't valid. (changes 0-9 | margin 0-60, or off)",
+      "Der Wert fehlt oder ist ungültig. (über Bahnhof | umstiege 0-9 | puffer 0-60, oder aus)",
+      "La valeur manque ou n'est pas valable. (via gare | changements 0-9 | marge 0-60, ou non)",
+      "Il valore manca o non è valido. (via stazione | cambi 0-9 | margine 0-60, oppure no)",
+      "The value is missing or isn't valid. (via station | changes 0-9 | margin 0-60, or off)",
+    )
+    :via_at_end => @say(
+      "Das Via darf weder Start noch Ziel sein.",
+      "Le via ne peut être ni le départ ni la destination.",
+      "La via non può essere né la partenza né la destinazione.",
+      "The via can't be your origin or your destination.",
+    )
+    :already_there => @say(
+      "Ohne das Via sind Sie schon am Ziel.",
+      "Sans le via, vous êtes déjà à destination.",
+      "Senza la via è già a destinazione.",
+      "Without the via, you're already at your destination.",
     )
     :no_earlier => @say(
       "Keine frühere Verbindung",

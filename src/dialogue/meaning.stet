@@ -15,6 +15,12 @@ pub spec fn is_answer(
   match (stage, request) {
     (_, :restart) => asks_station(next, none, stage.wishes())
     (_, :back) => is_step_back(stage, next)
+    (:which_via(choices, behind), :answer(text)) => if text.size == 0 {
+      next == stage
+    } else {
+      answers_via(timetable, behind, choices, text, next)
+    }
+    (:which_via(_, behind), _) => is_answer(timetable, behind, request, now, next)
     (_, :wish(wish)) => answers_wish(timetable, stage, wish, next)
     (:station(question), :answer(text)) => answers_station(timetable, question, text, next)
     (:time(route), :answer(text)) =>
@@ -38,13 +44,14 @@ pub spec fn is_answer(
   }
 }
 
-// The limit and the margin last for the call.
+// The limit and the margin last for the call, and the via is forgotten.
 spec fn asks_station(stage: Stage, origin: StationId?, wishes: Wishes) -> Bool {
   stage is :station(question)
     and question.origin == origin
     and question.choices.size == 0
     and question.wishes.changes == wishes.changes
     and question.wishes.margin == wishes.margin
+    and question.wishes.via is none
 }
 
 spec fn is_step_back(stage: Stage, next: Stage) -> Bool {
@@ -59,6 +66,7 @@ spec fn is_step_back(stage: Stage, next: Stage) -> Bool {
       asks_time(next, results.query.route.origin, results.query.route.destination, stage.wishes())
     :results(results, :details(_)) => next == :results(results, :list)
     :results(results, :which_missed(journey, _)) => next == :results(results, :details(journey))
+    :which_via(_, behind) => next == behind
   }
 }
 
@@ -71,9 +79,9 @@ spec fn asks_time(stage: Stage, origin: StationId, destination: StationId, wishe
 }
 
 // The caller gave the number of one of the choices, or a name that could mean no other station.
-spec fn picked_station(timetable: Timetable, question: StationQuestion, text: Str) -> StationId? {
-  if question.choices.size > 0 and text.to_int() is some(number) {
-    return if 1 <= number <= question.choices.size { question.choices[number - 1] } else { none }
+spec fn picked_station(timetable: Timetable, choices: [StationId], text: Str) -> StationId? {
+  if choices.size > 0 and text.to_int() is some(number) {
+    return if 1 <= number <= choices.size { choices[number - 1] } else { none }
   }
 
   if names.look_up(timetable.stations, text) is :found(station) { station } else { none }
@@ -86,7 +94,7 @@ spec fn answers_station(
   next: Stage,
 ) -> Bool {
   if text.size == 0 { return next == :station(question) }
-  match (question.origin, picked_station(timetable, question, text)) {
+  match (question.origin, picked_station(timetable, question.choices, text)) {
     (none, some(origin)) => asks_station(next, origin, question.wishes)
     (some(origin), some(destination)) =>
       origin != destination and asks_time(next, origin, destination, question.wishes)
@@ -112,20 +120,40 @@ spec fn answers_time(
     and found.is_page_at(timetable, whole_list(timetable, route), anchor)
 }
 
-// The stage's route, with this wish in place of the earlier one of its kind.
-spec fn wished_route(stage: Stage, wish: Wish?) -> Route? {
-  route = try stage.route()
-  wishes = match try wish {
-    :changes(changes) => Wishes { ..route.wishes, changes }
-    :margin(margin) => Wishes { ..route.wishes, margin }
+// A wish replaces the earlier one of its kind, and leaves the others.
+spec fn answers_wish(timetable: Timetable, stage: Stage, wish: Wish?, next: Stage) -> Bool {
+  wishes = match wish {
+    none => return false
+    some(:via(some(name))) => return answers_via(timetable, stage, [], name, next)
+    some(:via(none)) => Wishes { ..stage.wishes(), via: none }
+    some(:changes(changes)) => Wishes { ..stage.wishes(), changes }
+    some(:margin(margin)) => Wishes { ..stage.wishes(), margin }
   }
 
-  Route { ..route, wishes }
+  takes_wishes(timetable, stage, wishes, next)
 }
 
-// The server asks when again, or repeats the search with nothing changed but the wish.
-spec fn answers_wish(timetable: Timetable, stage: Stage, wish: Wish?, next: Stage) -> Bool {
-  route = wished_route(stage, wish) else return false
+spec fn answers_via(
+  timetable: Timetable,
+  stage: Stage,
+  choices: [StationId],
+  text: Str,
+  next: Stage,
+) -> Bool {
+  if picked_station(timetable, choices, text) is some(via) {
+    return takes_wishes(timetable, stage, Wishes { ..stage.wishes(), via }, next)
+  }
+
+  next is :which_via(again, behind)
+    and behind == stage
+    and names.look_up(timetable.stations, text) == :unsure(again)
+}
+
+// The server asks when again, or repeats the search with nothing changed but the wishes.
+spec fn takes_wishes(timetable: Timetable, stage: Stage, wishes: Wishes, next: Stage) -> Bool {
+  known = stage.route() else return false
+  route = Route { ..known, wishes }
+  if wishes.via == route.origin or wishes.via == route.destination { return false }
   :results(results, _) = stage else return next == :time(route)
   next is :results(found, :list)
     and found.is_page_at(timetable, Query { ..results.query, route }, results.anchor)
@@ -185,6 +213,9 @@ pub spec fn is_reason(
 ) -> Bool {
   match (stage, request) {
     (_, :restart | :back) => false
+    (:which_via(choices, behind), :answer(text)) =>
+      text.size > 0 and refuses_via(timetable, behind, choices, text, problem)
+    (:which_via(_, behind), _) => is_reason(timetable, behind, request, now, problem)
     (_, :wish(wish)) => refuses_wish(timetable, stage, wish, problem)
     (:station(question), :answer(text)) => refuses_station(timetable, question, text, problem)
     (:time(route), :answer(text)) => refuses_time(timetable, route, text, now, problem)
@@ -219,12 +250,21 @@ spec fn refuses_station(
   problem: Problem,
 ) -> Bool {
   if text.size == 0 { return false }
-  if picked_station(timetable, question, text) is some(station) {
+  if picked_station(timetable, question.choices, text) is some(station) {
     return problem == :same_station and question.origin == station
   }
 
-  if question.choices.size > 0 and text.to_int() is some(number) {
-    return refuses_number(number, question.choices.size, problem)
+  means_no_station(timetable, question.choices, text, problem)
+}
+
+spec fn means_no_station(
+  timetable: Timetable,
+  choices: [StationId],
+  text: Str,
+  problem: Problem,
+) -> Bool {
+  if choices.size > 0 and text.to_int() is some(number) {
+    return refuses_number(number, choices.size, problem)
   }
 
   problem == :unknown_station and names.look_up(timetable.stations, text) is :unknown
@@ -264,9 +304,43 @@ spec fn finds_nothing(
 
 spec fn refuses_wish(timetable: Timetable, stage: Stage, wish: Wish?, problem: Problem) -> Bool {
   if stage is :station(_) { return problem == :no_stations_yet }
-  route = wished_route(stage, wish) else return problem == :bad_wish
-  stage is :results(results, _)
-    and finds_nothing(timetable, Query { ..results.query, route }, results.anchor, problem)
+  wishes = match wish {
+    none => return problem == :bad_wish
+    some(:via(some(name))) => return refuses_via(timetable, stage, [], name, problem)
+    some(:via(none)) => Wishes { ..stage.wishes(), via: none }
+    some(:changes(changes)) => Wishes { ..stage.wishes(), changes }
+    some(:margin(margin)) => Wishes { ..stage.wishes(), margin }
+  }
+
+  refuses_wishes(timetable, stage, wishes, problem)
+}
+
+spec fn refuses_via(
+  timetable: Timetable,
+  stage: Stage,
+  choices: [StationId],
+  text: Str,
+  problem: Problem,
+) -> Bool {
+  via = picked_station(timetable, choices, text)
+    else return means_no_station(timetable, choices, text, problem)
+  refuses_wishes(timetable, stage, Wishes { ..stage.wishes(), via }, problem)
+}
+
+spec fn refuses_wishes(
+  timetable: Timetable,
+  stage: Stage,
+  wishes: Wishes,
+  problem: Problem,
+) -> Bool {
+  known = stage.route() else return problem == :no_stations_yet
+  route = Route { ..known, wishes }
+  match problem {
+    :via_at_end => wishes.via == route.origin or wishes.via == route.destination
+    :already_there => wishes.via is none and route.origin == route.destination
+    else => stage is :results(results, _)
+      and finds_nothing(timetable, Query { ..results.query, route }, results.anchor, problem)
+  }
 }
 
 spec fn refuses_miss(

@@ -6,6 +6,7 @@ import ../wishes { Wishes }
 // Returns none if there are no wishes.
 fn Voice.wishes(self, wishes: Wishes) -> Text? {
   var named = List<Text>()
+  if wishes.via is some(via) { named.push("via {@station(via)}") }
   if wishes.changes is some(limit) {
     named.push(
       @say(
