@@ -118,6 +118,8 @@ test "a via is looked up like any station, and kept in another language" {
   expect caller.say("").lines[2].ends_with(" IC 5") and caller.say("").lines[2].contains("direct")
 
   details = caller.say("1")
+  expect details.lines[4].starts_with("   arr.  10:15  Biel/Bienne ")
+  expect details.lines[5].starts_with("   dep.  10:18  Biel/Bienne ")
   expect caller.say("via Freiburg")
     .encode()
     .starts_with("320-1  Freiburg (Breisgau)\r\n320-2  Fribourg/Freiburg\r\n320 Which station")
@@ -203,4 +205,27 @@ test "after a miss at the destination, the round trip to the via can't lose its 
   expect caller.say("missed 2").lines[0] == "Visp → Visp"
   expect caller.say("via off").encode().starts_with("500-Without the via, you're already at")
   expect wishes_after(edit caller, "margin 5") == "via Zermatt, 5 min margin"
+}
+
+test "details show the wishes, the stop at the via, and the margin apart from the transfer" {
+  var caller = Caller("en|Genf|Basel SBB|via Bern|changes 1|margin 20|23:30")
+  expect caller.say("1").lines == [
+    "Geneva → Basel SBB, Fri 2027-01-08, 3 h 35 min, 1 change",
+    "Wishes: via Bern, at most 1 change, 20 min margin",
+    "1  IRN 1, train 9001, towards Zurich Main Station",
+    "   dep.  23:35    Geneva     platform 4",
+    "   arr.  01:34+1  Bern       platform 2   (stay aboard)",
+    "   dep.  01:42+1  Bern       platform 2",
+    "   arr.  02:14+1  Olten      platform 7",
+    "   Change: 26 min wait, including 5 min for the transfer and 20 min margin",
+    "2  IRN 3, train 9035, towards Basel SBB",
+    "   dep.  02:40+1  Olten      platform 11",
+    "   arr.  03:10+1  Basel SBB  platform 11",
+    "missed [number] [arrival time] | back | new | quit",
+  ]
+}
+
+test "details add no stop where the traveler changes at the via" {
+  var caller = Caller("en|Bern|Thun|via Spiez|now")
+  expect caller.say("1").lines.count(line => line.contains("  Spiez ")) == 2
 }

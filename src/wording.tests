@@ -193,6 +193,18 @@ test "every language names the same day, and the same arrival for a new plan" {
   voice.check(voice.validity(), ["day7 2026-12-13", "day6 2027-12-11"])
 }
 
+test "every language shows the same wishes, stop at the via and margin" {
+  language = each(Language.all)
+  var caller = Caller("{language}|Genf|Basel SBB|via Bern|changes 3|margin 20")
+  (asked, page, details) = (caller.say("margin 20"), caller.say("23:30"), caller.say("1"))
+  voice = Voice { timetable: caller.swiss, language }
+  via = language.pick("Bern", "Berne", "Berna", "Bern")
+  for reply in [asked, page, details] { voice.check(reply.lines[1], ["3", "20"], [via]) }
+  voice.check(details.lines[4], ["01:34+1", "2"], [via])
+  voice.check(details.lines[5], ["01:42+1", "2"], [via])
+  voice.check(details.lines[7], ["26", "5", "20"])
+}
+
 // The facts can all be right while the words around them say something else.
 test "in each language, a reply uses the words that give it its meaning" {
   swiss = plan.swiss()
@@ -234,6 +246,17 @@ test "in each language, a reply uses the words that give it its meaning" {
     ("Bern|Thun|now|x", 500, "Nicht verstanden|Commande non|Comando non|That wasn't"),
     ("later", 503, "noch keine|pas encore|ancora risultati|no results yet"),
     ("Bern|Thun|now|missed", 503, "zuerst|d'abord|Apra prima|journey first"),
+    ("margin 5", 503, "Start und Ziel|départ et la|partenza e la|origin and destination"),
+    ("Bern|Thun|margin", 500, "Der Wert|La valeur|Il valore|The value"),
+    ("Bern|Thun|via Bern", 500, "weder Start|ni le départ|né la partenza|can't be your origin"),
+    ("Brig|Visp|via Zermatt|now|1|missed 2|via off", 500, "schon am|déjà à|già a|already at"),
+    ("Bern|Spiez|via Thun|now|1", 211, "sitzen bleiben|restez à bord|resti a bordo|stay aboard"),
+    (
+      "Biel|Thun|changes 0|now",
+      450,
+      "Wünschen: höchstens 0|souhaits : au plus 0|preferenze: al massimo 0|wishes: at most 0",
+    ),
+    ("Bern|Thun|margin 5", 312, "5 min Puffer|5 min de marge|5 min di margine|5 min margin"),
   ]
   for (lines, code, phrases) in cases {
     var caller = Caller { swiss }

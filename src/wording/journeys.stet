@@ -104,18 +104,10 @@ fn Voice.details(self, journey: Journey, wishes: Wishes) -> List<Text> {
     @changes(journey),
   ]
 
-  // These are lined up across the whole journey, two for each leg.
-  var rows = List<List<Text>>()
-  for leg in journey.legs {
-    rows.push(
-      @stop_row(@say("ab", "dép.", "part.", "dep."), clock_on(journey, leg.departure()), leg.from)
-    )
-    rows.push(
-      @stop_row(@say("an", "arr.", "arr.", "arr."), clock_on(journey, leg.arrival()), leg.to)
-    )
-  }
-
-  stops = columns(rows)
+  // These are lined up across the whole journey.
+  rows = journey.legs.map(leg => @stop_rows(journey, leg, wishes.via))
+  stops = columns(rows.join([]))
+  var shown = 0
   var lines: List<Text> = [summary.join(", ")] + @wishes_line(wishes)
   for index, leg in journey.legs {
     if index > 0 {
@@ -123,11 +115,25 @@ fn Voice.details(self, journey: Journey, wishes: Wishes) -> List<Text> {
     }
 
     lines.push("{index + 1}  {@train(leg)}{@start_day_note(leg)}")
-    lines.push("   {stops[2 * index]}")
-    lines.push("   {stops[2 * index + 1]}")
+    for stop in stops[shown..shown + rows[index].size] { lines.push("   {stop}") }
+    shown += rows[index].size
   }
 
   lines
+}
+
+// Shows both ends of the ride, and the via if the traveler stays aboard there.
+fn Voice.stop_rows(self, journey: Journey, leg: Leg, via: StationId?) -> List<List<Text>> {
+  (departs, arrives) = (@say("ab", "dép.", "part.", "dep."), @say("an", "arr.", "arr.", "arr."))
+  var rows: List<List<Text>> = [@stop_row(departs, clock_on(journey, leg.departure()), leg.from)]
+  for stop in @timetable.lines[leg.line].stops {
+    if stop.station() != via or not leg.rides_through(stop) { continue }
+    note = @say("(sitzen bleiben)", "(restez à bord)", "(resti a bordo)", "(stay aboard)")
+    rows.push(@stop_row(arrives, clock_on(journey, leg.run.start + stop.arrives), stop) + [note])
+    rows.push(@stop_row(departs, clock_on(journey, leg.run.start + stop.departs), stop))
+  }
+
+  rows + [@stop_row(arrives, clock_on(journey, leg.arrival()), leg.to)]
 }
 
 fn Voice.stop_row(self, event: Str, clock: Str, stop: Stop) -> List<Text> {
