@@ -96,10 +96,10 @@ fn Voice.prompt(self, stage: Stage) -> Text {
       "When? (now | 08:30 | tomorrow 08:30 | arrive 2027-03-05 17:00)",
     )
     :results(_, :list) => @say(
-      "Nummer für Details | früher | später | neu | ende",
-      "Numéro pour les détails | plus tôt | plus tard | nouveau | fin",
-      "Numero per i dettagli | prima | dopo | nuovo | fine",
-      "Number for details | earlier | later | new | quit",
+      "Nummer für Details | früher | später | via | umstiege | puffer | neu | ende",
+      "Numéro pour les détails | plus tôt | plus tard | via | changements | marge | nouveau | fin",
+      "Numero per i dettagli | prima | dopo | via | cambi | margine | nuovo | fine",
+      "Number for details | earlier | later | via | changes | margin | new | quit",
     )
     :results(_, :details(_)) => @say(
       "verpasst [Nummer] [Ankunftszeit] | zurück | neu | ende",

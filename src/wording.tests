@@ -279,18 +279,25 @@ test "the commands and times that are suggested mean the same in each language" 
     :arrive_by(at("2027-03-05 17:00")),
   ]
 
-  on_list = (try caller.say("now").lines.last()).split('|').map(command.parse)
-  expect on_list[1..] == [:request(:earlier), :request(:later), :request(:restart), :quit]
+  on_list = (try caller.say("now").lines.last()).split('|').map(text => copy text)
+  expect (on_list[1..3] + on_list[6..]).map(text => command.parse(text))
+    == [:request(:earlier), :request(:later), :request(:restart), :quit]
+  expect on_list[3..6].map(keyword => command.parse("{keyword} 1"))
+    == [:request(:wish(:via("1"))), :request(:wish(:changes(1))), :request(:wish(:margin(1)))]
 
   on_details =
     (try caller.say("1").lines.last()).split('|').map(text => command.parse(text.cut('[').0))
   expect on_details == [:request(:missed(Miss {})), :request(:back), :request(:restart), :quit]
 
-  in_help = caller.say("?").lines[2..9].map(line => command.parse(line.cut_text("  ").0))
+  in_help = caller.say("?").lines[2..13].map(line => command.parse(line.cut_text("  ").0))
   expect in_help is [
     :request(:earlier),
     :request(:later),
     :request(:missed(Miss { train: some(2), clock: some(555) })),
+    :request(:wish(some(:via(some("olten"))))),
+    :request(:wish(some(:changes(some(1))))),
+    :request(:wish(some(:margin(10)))),
+    :request(:wish(some(:via(none)))),
     :request(:back),
     :request(:restart),
     :language(some(_)),

@@ -10,6 +10,10 @@ pub fn Voice.help(self, stage: Stage?) -> Reply {
       früher            vorherige Seite
       später            nächste Seite
       verpasst 2 09:15  Zug 2 der geöffneten Verbindung verpasst, Ankunft dort um 09:15
+      via Olten         über diesen Bahnhof reisen
+      umstiege 1        höchstens so oft umsteigen (0 bis 9)
+      puffer 10         zusätzliche Minuten bei jedem Umstieg (0 bis 60)
+      via aus           Wunsch aufheben (auch umstiege aus, puffer aus)
       zurück            einen Schritt zurück
       neu               neue Anfrage
       sprache fr        Sprache wechseln (de, fr, it, en)
@@ -21,6 +25,10 @@ pub fn Voice.help(self, stage: Stage?) -> Reply {
       plus tôt       page précédente
       plus tard      page suivante
       manqué 2 9h15  train 2 de la relation ouverte manqué, arrivée sur place à 9h15
+      via Olten      passer par cette gare
+      changements 1  nombre maximal de changements (0 à 9)
+      marge 10       minutes en plus à chaque changement (0 à 60)
+      via non        annuler le souhait (aussi changements non, marge non)
       retour         revenir d'une étape
       nouveau        nouvelle recherche
       langue de      changer de langue (de, fr, it, en)
@@ -32,6 +40,10 @@ pub fn Voice.help(self, stage: Stage?) -> Reply {
       prima          pagina precedente
       dopo           pagina successiva
       perso 2 09:15  perso il treno 2 del collegamento aperto, arrivo sul posto alle 09:15
+      via Olten      passare per questa stazione
+      cambi 1        numero massimo di cambi (da 0 a 9)
+      margine 10     minuti in più a ogni cambio (da 0 a 60)
+      via no         annullare la preferenza (anche cambi no, margine no)
       indietro       tornare indietro di un passo
       nuovo          nuova ricerca
       lingua de      cambiare lingua (de, fr, it, en)
@@ -43,6 +55,10 @@ pub fn Voice.help(self, stage: Stage?) -> Reply {
       earlier         previous page
       later           next page
       missed 2 09:15  train 2 of the open journey was missed, and you get there at 09:15
+      via Olten       go through this station
+      changes 1       at most this many changes (0 to 9)
+      margin 10       extra minutes at each change (0 to 60)
+      via off         lift the wish (also changes off, margin off)
       back            go back one step
       new             start a new inquiry
       language de     change the language (de, fr, it, en)
