@@ -8,7 +8,8 @@
 // back.
 import ./calendar { Run }
 import ./journey {
-  Arrival, Journey, Leg, Route, allows_change, can_take, is_scheduled, meets_via, sets_out,
+  Arrival, Journey, Leg, Route, allows_change, calls_at, can_take, is_scheduled, meets_via,
+  sets_out,
 }
 import ./timetable { Hall, StationId, Stop, Timetable }
 import ./wishes { Margin }
@@ -40,7 +41,9 @@ spec fn can_board(timetable: Timetable, position: Position, leg: Leg) -> Bool {
 }
 
 spec fn has_as_good(legs: [Leg], other: Leg) -> Bool {
-  any leg in legs { leg.to == other.to and leg.arrival() <= other.arrival() }
+  any leg in legs {
+    leg == Leg { ..other, run: leg.run } and leg.arrival() <= other.arrival()
+  }
 }
 
 // Returns the rides on each line's next train, to each of its later stops.
@@ -87,9 +90,9 @@ fn rides_from(line: Size, stops: [Stop], run: Run, from: Stop) -> List<Leg> {
   stops.filter(to => from.departs < to.arrives).map(to => Leg { line, run, from, to })
 }
 
-// Returns the via that is still ahead after this ride, if any.
-fn via_after(timetable: Timetable, ahead: StationId?, leg: Leg) -> StationId? {
-  if leg.reaches(timetable, try ahead) { none } else { ahead }
+// The via that is still ahead after this ride, if any.
+spec fn via_after(timetable: Timetable, ahead: StationId?, leg: Leg) -> StationId? {
+  if calls_at(timetable, leg, try ahead) { none } else { ahead }
 }
 
 // A journey so far, and the via that it has yet to go through, if any.
@@ -107,6 +110,16 @@ fn Reached.covers(self, leg: Leg, via: StationId?) -> Bool {
   @earliest.get((leg.to.platform.hall, via)) is some(time) and time <= leg.arrival()
 }
 
+// As `covers`, and that journey has at most this many trains.
+spec fn keeps_pace(ways: [Way], leg: Leg, via: StationId?, trains: Int) -> Bool {
+  any way in ways {
+    way.via == via
+      and way.journey.last_leg().to.platform.hall == leg.to.platform.hall
+      and way.journey.arrival() <= leg.arrival()
+      and way.journey.legs.size <= trains
+  }
+}
+
 // Continues the legs in `so_far` by each of `onward`, and keeps the journeys that are an
 // improvement. `ahead` is the via that `so_far` has yet to go through.
 fn Reached.extend(
@@ -116,9 +129,13 @@ fn Reached.extend(
   ahead: StationId?,
   onward: [Leg],
 ) {
-  claim every leg in onward { @covers(leg, via_after(timetable, ahead, leg)) }
-  claim every leg: Leg, via: StationId? {
-    if (old self).covers(leg, via) { @covers(leg, via) }
+  proved require every way in @ways { way.journey.legs.size <= so_far.size + 1 }
+  claim every leg in onward {
+    keeps_pace(@ways, leg, via_after(timetable, ahead, leg), so_far.size + 1)
+  }
+
+  claim every leg: Leg, via: StationId?, trains: Int {
+    if keeps_pace(old @ways, leg, via, trains) { keeps_pace(@ways, leg, via, trains) }
   }
 
   claim @ways.size >= old @ways.size
@@ -130,9 +147,11 @@ fn Reached.extend(
   }
 
   for at, leg in onward {
-    invariant every other in onward[..at] { @covers(other, via_after(timetable, ahead, other)) }
+    invariant every other in onward[..at] {
+      keeps_pace(@ways, other, via_after(timetable, ahead, other), so_far.size + 1)
+    }
 
-    via = via_after(timetable, ahead, leg)
+    via = if ahead is some(station) and leg.reaches(timetable, station) { none } else { ahead }
     if @covers(leg, via) { continue }
     @ways.push(Way { journey: Journey { legs: so_far + [leg] }, via })
     @earliest[(leg.to.platform.hall, via)] = leg.arrival()
@@ -154,56 +173,69 @@ fn may_change_after(route: Route, journey: Journey) -> Bool {
   journey.legs.size <= limit
 }
 
+// Any ride from there is matched by a journey of at most this many trains.
 spec fn has_explored(
   timetable: Timetable,
-  reached: Reached,
+  ways: [Way],
   position: Position,
   ahead: StationId?,
+  trains: Int,
 ) -> Bool {
   every leg: Leg {
-    if can_board(timetable, position, leg) { reached.covers(leg, via_after(timetable, ahead, leg)) }
+    if can_board(timetable, position, leg) {
+      keeps_pace(ways, leg, via_after(timetable, ahead, leg), trains)
+    }
   }
+}
+
+spec fn has_continued(timetable: Timetable, route: Route, ways: [Way], way: Way) -> Bool {
+  end = position_after(route, way.journey.last_leg())
+  not may_change_after(route, way.journey)
+    or has_explored(timetable, ways, end, way.via, way.journey.legs.size + 1)
 }
 
 // No further train improves on what has been reached.
 spec fn is_settled(timetable: Timetable, route: Route, start: Int, reached: Reached) -> Bool {
-  has_explored(timetable, reached, position_at_origin(route, start), route.wishes.via)
-    and every way in reached.ways {
-      has_explored(timetable, reached, position_after(route, way.journey.last_leg()), way.via)
-    }
+  has_explored(timetable, reached.ways, position_at_origin(route, start), route.wishes.via, 1)
+    and every way in reached.ways { has_continued(timetable, route, reached.ways, way) }
+}
+
+spec fn via_ahead(timetable: Timetable, route: Route, legs: [Leg]) -> StationId? {
+  if meets_via(timetable, route, legs) { none } else { route.wishes.via }
 }
 
 fn explore(timetable: Timetable, route: Route, start: Int) -> Reached {
   claim every way in result.ways { sets_out(timetable, route, start, way.journey) }
+  claim every way in result.ways { way.via == via_ahead(timetable, route, way.journey.legs) }
   claim is_settled(timetable, route, start, result)
 
+  origin = position_at_origin(route, start)
   var reached = Reached {}, next: Size = 0
-  reached.extend(
-    timetable,
-    [],
-    route.wishes.via,
-    onward_legs(timetable, position_at_origin(route, start)),
-  )
+  reached.extend(timetable, [], route.wishes.via, onward_legs(timetable, origin))
   while next < reached.ways.size {
+    // The journeys are in order of their number of trains, and none has two more than the next one.
+    invariant every j in 0..reached.ways.size {
+      every i in 0..j {
+        reached.ways[i].journey.legs.size <= reached.ways[j].journey.legs.size
+      }
+    }
+
+    invariant if next < reached.ways.size {
+      every way in reached.ways {
+        way.journey.legs.size <= reached.ways[next].journey.legs.size + 1
+      }
+    }
+
     // The origin has been explored, and so has the end of each journey before `next`.
-    invariant has_explored(timetable, reached, position_at_origin(route, start), route.wishes.via)
+    invariant has_explored(timetable, reached.ways, origin, route.wishes.via, 1)
     invariant every i in 0..next {
-      has_explored(
-        timetable,
-        reached,
-        position_after(route, reached.ways[i].journey.last_leg()),
-        reached.ways[i].via,
-      )
+      has_continued(timetable, route, reached.ways, reached.ways[i])
     }
 
     Way { journey, via } = reached.ways[next]
     if may_change_after(route, journey) {
-      reached.extend(
-        timetable,
-        journey.legs,
-        via,
-        onward_legs(timetable, position_after(route, journey.last_leg())),
-      )
+      onward = onward_legs(timetable, position_after(route, journey.last_leg()))
+      reached.extend(timetable, journey.legs, via, onward)
     }
 
     next += 1
@@ -223,9 +255,11 @@ proof fn keeps_up(
 ) {
   require is_settled(timetable, route, start, reached)
   require sets_out(timetable, route, start, other), 0 <= index < other.legs.size
-  claim reached.covers(
+  claim keeps_pace(
+    reached.ways,
     other.legs[index],
-    if meets_via(timetable, route, other.legs[..index + 1]) { none } else { route.wishes.via },
+    via_ahead(timetable, route, other.legs[..index + 1]),
+    index + 1,
   )
 
   if index > 0 { keeps_up(timetable, route, start, reached, other, index - 1) }

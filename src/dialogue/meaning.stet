@@ -4,23 +4,33 @@ part of dialogue
 import ../listing { fills_backward, fills_forward, is_first, is_last }
 import ../results { has_no_connection }
 
+// Only an answer or `back` is meant for the question about a via. Any other request is for the
+// screen behind it.
+spec fn addressed(stage: Stage, request: Request) -> Stage {
+  match (stage, request) {
+    (_, :answer(_) | :back) => stage
+    (:which_via(_, behind), _) => addressed(behind, request)
+    else => stage
+  }
+}
+
 // `next` is what the caller asked for.
 pub spec fn is_answer(
   timetable: Timetable,
-  stage: Stage,
+  shown: Stage,
   request: Request,
   now: Instant,
   next: Stage,
 ) -> Bool {
+  stage = addressed(shown, request)
   match (stage, request) {
-    (_, :restart) => asks_station(next, none, stage.wishes())
+    (_, :restart) => asks_station(next, none, shown.wishes())
     (_, :back) => is_step_back(stage, next)
     (:which_via(choices, behind), :answer(text)) => if text.size == 0 {
       next == stage
     } else {
       answers_via(timetable, behind, choices, text, next)
     }
-    (:which_via(_, behind), _) => is_answer(timetable, behind, request, now, next)
     (_, :wish(wish)) => answers_wish(timetable, stage, wish, next)
     (:station(question), :answer(text)) => answers_station(timetable, question, text, next)
     (:time(route), :answer(text)) =>
@@ -206,16 +216,17 @@ spec fn answers_miss(
 // What the refusal tells the caller is true. So a request that can be met isn't refused.
 pub spec fn is_reason(
   timetable: Timetable,
-  stage: Stage,
+  shown: Stage,
   request: Request,
   now: Instant,
   problem: Problem,
 ) -> Bool {
+  stage = addressed(shown, request)
   match (stage, request) {
     (_, :restart | :back) => false
     (:which_via(choices, behind), :answer(text)) =>
       text.size > 0 and refuses_via(timetable, behind, choices, text, problem)
-    (:which_via(_, behind), _) => is_reason(timetable, behind, request, now, problem)
+    (:which_via(..), _) => false
     (_, :wish(wish)) => refuses_wish(timetable, stage, wish, problem)
     (:station(question), :answer(text)) => refuses_station(timetable, question, text, problem)
     (:time(route), :answer(text)) => refuses_time(timetable, route, text, now, problem)
