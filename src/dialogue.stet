@@ -89,6 +89,15 @@ pub fn Stage.after(self, timetable: Timetable, request: Request, now: Instant) -
     is_reason(timetable, self, request, now, problem)
   }
 
+  // A caller with a pram never loses their limit or their margin without saying so.
+  claim if succeeds and request is not :wish(some(:changes(_))) {
+    result.wishes().changes == @wishes().changes
+  }
+
+  claim if succeeds and request is not :wish(some(:margin(_))) {
+    result.wishes().margin == @wishes().margin
+  }
+
   match (self, request) {
     (_, :restart) => ask_station(origin: none, wishes: @wishes())
     (_, :back) => @previous()

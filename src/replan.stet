@@ -147,8 +147,8 @@ pub proof fn no_journey_is_hidden(
   }
 }
 
-// A traveler who got off a train in `hall` has the station's transfer time from there. The new plan
-// keeps that hall, so that holds for their next miss too.
+// A traveler who got off a train in `hall` has the station's transfer time from there, and their
+// margin. The new plan keeps that hall, so that holds for their next miss too.
 pub proof fn no_first_change_is_too_short(
   timetable: Timetable,
   route: Route,
@@ -170,7 +170,7 @@ pub proof fn no_first_change_is_too_short(
   require is_listed(timetable, replanned, offered)
   claim replanned.route.after is some(late) and late.hall == hall and {
     station = timetable.stations[hall.station]
-    wait = offered.departure() - late.time
+    wait = offered.departure() - late.time - route.wishes.margin
     wait >= station.change
       and (offered.legs[0].from.platform.hall == hall or wait >= station.change + station.walk)
   }

@@ -252,7 +252,7 @@ pub proof fn paging_comes_back(timetable: Timetable, start: Results, next: Resul
 }
 
 // What a sound page means for the traveler: nobody has to change stations, or change trains in less
-// than the station requires.
+// than the station requires, even once their margin is used up.
 pub proof fn no_change_is_too_short(
   timetable: Timetable,
   results: Results,
@@ -263,9 +263,36 @@ pub proof fn no_change_is_too_short(
   claim {
     (off, onto) = (journey.legs[index - 1], journey.legs[index])
     station = timetable.stations[off.to.platform.hall.station]
-    wait = (onto.run.start + onto.from.departs) - (off.run.start + off.to.arrives)
+    wait = (onto.run.start + onto.from.departs)
+      - (off.run.start + off.to.arrives)
+      - results.query.route.wishes.margin
     onto.from.platform.hall.station == off.to.platform.hall.station
       and wait >= station.change
       and (onto.from.platform.hall == off.to.platform.hall or wait >= station.change + station.walk)
+  }
+}
+
+// Nobody is sent through more changes than they can manage, or on a route that their ticket doesn't
+// cover.
+pub proof fn no_wish_is_ignored(timetable: Timetable, results: Results, journey: Journey) {
+  require results.is_sound(timetable), results.page.has(journey)
+  claim if results.query.route.wishes.changes is some(limit) { journey.legs.size <= limit + 1 }
+  claim if results.query.route.wishes.via is some(via) {
+    any leg in journey.legs {
+      any stop in timetable.lines[leg.line].stops {
+        stop.platform.hall.station == via and leg.from.departs < stop.arrives <= leg.to.arrives
+      }
+    }
+  }
+}
+
+// For any journey that meets the wishes, the list has one that beats it or has the same times.
+pub proof fn wishes_hide_nothing(timetable: Timetable, query: Query, journey: Journey) {
+  require can_take(timetable, query.route, query.not_before, journey)
+  claim if first_from(timetable, query.route, journey.departure()) returns found {
+    found is some(listed)
+      and is_listed(timetable, query, listed)
+      and listed.departure() >= journey.departure()
+      and listed.arrival() <= journey.arrival()
   }
 }
