@@ -68,6 +68,22 @@ test "callers who talk at the same time keep their own languages and results" wi
   })
 }
 
+test "callers who talk at the same time keep their own wishes" with scenarios {
+  calls = [
+    ("via Spiez", "via Spiez"),
+    ("changes 1", "at most 1 change"),
+    ("margin 5", "5 min margin"),
+  ]
+  with_server(() => {
+    replies = simulate(only: [], () => tasks.map_index(calls.size, index => {
+      _ = send("caller-{index}", "en\nBern\nThun\n{calls[index].0}\n")
+      send("caller-{index}", "now\n")
+    }))
+
+    for index, (_, shown) in calls { expect replies[index].contains("210-Wishes: {shown}\r\n") }
+  })
+}
+
 test "a line may arrive in pieces, and bytes that aren't text are just a bad answer"
     with scenarios {
   with_server(() => {

@@ -346,7 +346,8 @@ test "before a language is chosen, a command gets the greeting again, and quit w
 
 const phrases = [
   "", "1", "2", "4", "later", "earlier", "missed", "missed 1", "missed 2 03:00", "back", "new", "?",
-  "Zürich", "Locarno", "now", "arrive 2027-07-01", "language fr", "lingua it",
+  "Zürich", "Locarno", "now", "arrive 2027-07-01", "language fr", "lingua it", "via Basel",
+  "via Locarno", "via off", "changes 0", "changes 9", "margin 60",
 ]
 
 type Utterance = phrase(u8) | noise(Text)

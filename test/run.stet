@@ -9,7 +9,16 @@ fn main() {
   with_server(port, [], () => {
     check_many_callers(port)
     check_longest_lines(port)
-    check_whole_year(port)
+
+    // Eight trains a day go to Domodossola, on each of the timetable's 364 days.
+    check_whole_year(port, ["Brig", "Domodossola"], journeys: 8 * 364)
+
+    // The one direct train runs on the 170 days of summer.
+    check_whole_year(
+      port,
+      ["Zermatt", "St. Moritz", "via Chur", "changes 0", "margin 60"],
+      journeys: 170,
+    )
   })
 
   little_memory = exec.EnvVar { name: "STET_MEMORY", value: "64M" }
@@ -91,27 +100,33 @@ fn check_longest_lines(port: net.Port) {
       "q ".repeat(256),
       "ü".repeat(256),
       "language" + " x,".repeat(168),
+      "via " + "ü".repeat(254),
+      "margin " + "9".repeat(505),
     ] {
-      if not caller.say([line])[0].starts_with("500") { panic("a long line wasn't refused") }
+      is_too_soon = answer is "en" | "Bern" and line.cut(' ').0 is "via" | "margin"
+      code = if is_too_soon { "503" } else { "500" }
+      if not caller.say([line])[0].starts_with(code) { panic("a long line wasn't refused") }
     }
   }
 }
 
-// Eight trains a day go to Domodossola, on each of the timetable's 364 days.
-fn check_whole_year(port: net.Port) {
+fn check_whole_year(port: net.Port, inquiry: [Str], journeys: Int) {
   var caller = Caller(port)
-  _ = caller.say(["en", "Brig", "Domodossola", "2026-12-13"])
+  _ = caller.say(["en"])
+  _ = caller.say(inquiry)
+  _ = caller.say(["2026-12-13"])
   for direction in ["later", "earlier"] {
     var seen = Set<Text>(), page = caller.say([""])
     while page[0].starts_with("210") {
       for row in page[1..page.size - 1] {
+        if row.starts_with("210-Wishes") { continue }
         if not seen.add(row["210-1".size..]) { panic("a journey was listed twice") }
       }
 
       page = caller.say([direction])
     }
 
-    if seen.size != 8 * 364 { panic("a journey was skipped") }
+    if seen.size != journeys { panic("a journey was skipped") }
   }
 }
 
@@ -130,6 +145,11 @@ fn check_full_server(port: net.Port) {
   for edit caller in callers {
     reply = caller.say(["Zermatt", "St. Moritz", "2027-07-01", "1"])
     if not reply[0].starts_with("211") { panic("no details") }
+  }
+
+  // A via at the far end of the country makes for the largest search and the longest details.
+  for edit caller in callers {
+    if not caller.say(["margin 60", "via Breisgau"])[0].starts_with("210") { panic("no results") }
   }
 
   // Lines that are sent ahead take the most memory, since their replies are held back.
