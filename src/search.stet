@@ -147,6 +147,7 @@ fn Reached.extend(
   }
 
   for at, leg in onward {
+    // Each ride so far was kept, or dropped for a journey that is as early and has no more trains.
     invariant every other in onward[..at] {
       keeps_pace(@ways, other, via_after(timetable, ahead, other), so_far.size + 1)
     }
@@ -213,13 +214,14 @@ fn explore(timetable: Timetable, route: Route, start: Int) -> Reached {
   var reached = Reached {}, next: Size = 0
   reached.extend(timetable, [], route.wishes.via, onward_legs(timetable, origin))
   while next < reached.ways.size {
-    // The journeys are in order of their number of trains, and none has two more than the next one.
+    // The journeys are in order of their number of trains.
     invariant every j in 0..reached.ways.size {
       every i in 0..j {
         reached.ways[i].journey.legs.size <= reached.ways[j].journey.legs.size
       }
     }
 
+    // None has more trains than those that are about to be added.
     invariant if next < reached.ways.size {
       every way in reached.ways {
         way.journey.legs.size <= reached.ways[next].journey.legs.size + 1
