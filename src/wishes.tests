@@ -75,7 +75,7 @@ test "a wish that none of the last night's trains meets is refused, and named" {
   expect caller.say("changes 0")
     .encode()
     .starts_with(
-      "450-On that day, there is no connection that meets these wishes: at most 0 changes. "
+      "450-On that day, there is no arrival by then that meets these wishes: at most 0 changes. "
     )
 }
 

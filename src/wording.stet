@@ -211,10 +211,10 @@ fn Voice.problem(self, problem: Problem, in_force: Wishes) -> Text {
     :outside_timetable => @validity()
     :after_timetable(tried) if tried == Wishes {} => @validity()
     :after_timetable(tried) => @say(
-      "An diesem Tag keine Verbindung",
-      "Ce jour-là, aucune relation",
-      "Quel giorno, nessun collegamento",
-      "On that day, there is no connection",
+      "An diesem Tag bis dahin keine Ankunft",
+      "Ce jour-là, aucune arrivée à temps",
+      "Quel giorno, nessun arrivo in tempo",
+      "On that day, there is no arrival by then",
     ) + "{@that_meets(tried)}. {@validity()}"
     :no_connection(tried) => @say(
       "Keine Verbindung",
