@@ -1,8 +1,8 @@
 # Notes
 
 ## Open questions about the spec
-- A journey that doubles back can change trains at its destination on the way to the via. If that train is missed, the via stays, so the new plan is a round trip. What should `via off` do then? For now it gets 500 and says that the traveler is already there.
-- Should a wish get 503 even before a language is chosen? For now it gets the greeting again, as every other command does there.
+- Should the way back offer a train that leaves too soon after the arrival to be reached? The ticket lists journeys "from when the open journey arrives", but rule 1 gives the traveler the station's transfer time whenever they get off one train and board another. For now rule 1 wins, so one who gets to Zürich HB at 10:27 isn't offered the 10:33 back to Bern. The margin isn't added.
+- What should `return` do if the search began at its own destination, as a round trip, and its via has since been dropped? For now it gets 500, as any search from a station to itself does.
 
 ## Rules that must always hold
 1. Whenever I get off one train and board another, I have the time that the station requires between those two platforms, also after one miss or several in a row.
@@ -15,7 +15,8 @@
 8. If I came by no train, a new plan hides no journey that a search from my arrival, with the same wishes, would list after the missed train.
 9. Every journey that I'm shown meets all the wishes in force, on any page and after any run of misses.
 10. Wishes hide no journey that meets them, unless another that meets them beats it or has the same times.
-11. A refusal leaves my wishes and my results as they were.
+11. A refusal leaves my wishes, my results and my open journey as they were.
+12. The way back never leaves before I've arrived, on any page and whatever wishes I then state.
 
 ## Other rules
 - The server takes about 2,700 callers for each GB of memory. When it's full, it turns newcomers away, or hangs up on a caller who has never spoken.
@@ -36,9 +37,15 @@
 - A traveler who misses the first train of an ordinary search came by no train, and still did if they miss each new plan's first train too. Boarding then takes no transfer time or walk, so a train that leaves in the minute of their arrival is offered. One whom a train brought has the full transfer time, however many trains they miss there.
 - While the server asks which train was missed, it keeps the last arrival time that was given.
 - A new plan replaces the results. It has only trains that leave after the missed one, however far back the traveler pages. `back` from its list asks for a time from that station, and forgets the missed train.
-- Before both stations are known, a wish gets 503 even if its value is bad.
+- A journey that doubles back can change trains at its destination on the way to the via. If that train is missed, the via stays, so the new plan is a round trip. `via off` then gets 500.
+- Before a language is chosen, a wish or `return` gets the greeting again, as every other command does there.
+- Before both stations are known, a wish gets 503 even if its value is bad. So does `return` with no journey open.
 - While the server asks which via was meant, a refusal leaves that question open. Another wish, or a command such as `later`, drops the question and acts on the screen behind it.
 - A wish while the server asks which train was missed drops that question, and searches again.
 - In a new plan, the origin that can't be the via is the station where the train was missed. A via that is stated there counts from that station on, wherever the traveler has been.
 - The 450 for `earlier` or `later` also names the wishes in force.
-- When the clocks change, a train under way keeps its running times. In the skipped hour, a search's arrival deadline means by 01:59, while a train's start, a departure time or the time in `missed` moves an hour later. In the repeated hour, a time means the first. The time in `missed` means the second, if the first is before the traveler was due. Times in that hour are shown with CEST or CET.
+- `return` goes back to where the search began, however many trains were missed since. A time that is given after `back` begins a new search, from the station that is then shown.
+- `return` keeps the wishes in force, except for a via that is now the destination. A via that a new plan dropped doesn't come back.
+- Turning around isn't a change for the limit, the margin or `missed`. A traveler who misses the way back's first train counts as having come by no train, but keeps the transfer time from their outward journey's arrival. A new plan's pages name its own arrival, and not the way back.
+- `return` while the server asks which train was missed drops that question and any time given for it, unless it's refused.
+- When the clocks change, a train under way keeps its running times. In the skipped hour, a search's arrival deadline means by 01:59, while a train's start, a departure time or the time in `missed` or `return` moves an hour later. In the repeated hour, a time means the first. The time in `missed` means the second, if the first is before the traveler was due, and so does the time in `return`, if the first is before their arrival. Times in that hour are shown with CEST or CET.
