@@ -106,18 +106,10 @@ pub fn query_after_miss(
 fn told_instant(clock: ClockTime, due: Int) -> Int {
   claim is_told(result, clock, due)
 
-  days = swiss_time.date_at(due - 60).through(swiss_time.date_at(due + 48 * 60))
-  candidates = days.flat_map(day => swiss_time.occurrences(day, clock))
-  prove every instant in candidates {
-    any day in days { swiss_time.occurrences(day, clock).has(instant) }
-  }
-
   // When the clocks go back, one time can mean both a little late and a little early. Late is
   // safer.
-  a_little_late = candidates.first_where(instant => due <= instant < due + 60)
-  next = candidates.first_where(instant => instant > due - 60)
-    else panic("every day has each clock time")
-  a_little_late else next
+  late = swiss_time.next_occurrence(clock, due)
+  if late < due + 60 { late } else { swiss_time.next_occurrence(clock, due - 59) }
 }
 
 // A traveler who came by no train is offered just what a search from their arrival would list after

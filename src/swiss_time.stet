@@ -38,6 +38,17 @@ pub fn occurrences(date: Date, clock: ClockTime) -> List<Instant> {
 
 pub fn instant_at(date: Date, clock: ClockTime) -> Instant { occurrences(date, clock)[0] }
 
+// Returns the first of this time's occurrences that isn't before `from`.
+pub fn next_occurrence(clock: ClockTime, from: Int) -> Instant {
+  claim result >= from and any day: Date { occurrences(day, clock).has(result) }
+
+  for day in date_at(from).through(date_at(from + 48 * 60)) {
+    if occurrences(day, clock).first_where(instant => instant >= from) is some(next) { return next }
+  }
+
+  panic("every day has each clock time")
+}
+
 // Like `instant_at`, but a time that the clocks skip becomes the last minute before they do, so
 // 02:30 becomes 01:59.
 pub fn deadline_at(date: Date, clock: ClockTime) -> Instant {

@@ -22,3 +22,22 @@ test "an hour comes twice when the clocks go back" {
     == ["02:30 CEST", "02:30 CET"]
   expect at("2027-10-31 03:00") - at("2027-10-31 02:30") == 90
 }
+
+test "a time next occurs within a day, and may do so at once" (clock: ClockTime, start: ClockTime) {
+  from = instant_at(date(each("2026-12-31", "2027-07-08")), start)
+  expect next_occurrence(clock, from) == from + (clock - start).floor_mod(1440)
+  expect next_occurrence(start, from) == from
+}
+
+test "a skipped time next occurs an hour later, unless that has passed too" {
+  jump = at("2027-03-28 03:00")
+  expect next_occurrence(150, jump + each(-600, -1, 0, 30)) == jump + 30
+  expect next_occurrence(150, jump + 31) == at("2027-03-29 02:30")
+}
+
+test "a repeated time next occurs the first time that hasn't passed" {
+  first = at("2027-10-31 02:30")
+  expect next_occurrence(150, first - each(600, 1, 0)) == first
+  expect next_occurrence(150, first + each(1, 30, 60)) == first + 60
+  expect next_occurrence(150, first + 61) == at("2027-11-01 02:30")
+}
