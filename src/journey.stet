@@ -70,13 +70,21 @@ pub spec fn is_possible(timetable: Timetable, journey: Journey, margin: Int) -> 
 // train that brought them, and none if they came by no train.
 pub data LateArrival { time: Int, hall: Hall? }
 
-// `after` is set in a new plan, which follows a missed train.
+// `after` is set in a new plan, which follows a missed train. `outward` is set on the way back, and
+// is where and when the outward journey ended. It lasts until another train has brought the
+// traveler somewhere.
 pub data Route {
   origin: StationId,
   destination: StationId,
   after: LateArrival? = none,
+  outward: Arrival? = none,
   wishes: Wishes = Wishes {},
-} where if after?.hall is some(hall) { hall.station == origin } else { true }
+}
+  where match (after?.hall, outward?.hall) {
+    (none, none) => true
+    (some(hall), none) | (none, some(hall)) => hall.station == origin
+    (some(_), some(_)) => false
+  }
 
 // If a train brings the traveler to the origin, boarding there is a change too.
 pub fn Route.alighting(self) -> Arrival? {
@@ -85,7 +93,8 @@ pub fn Route.alighting(self) -> Arrival? {
 }
 
 // A traveler who is at the route's origin from `start` on can make this journey, wherever it ends.
-// Its changes are as few and as long as they wish.
+// Its changes are as few and as long as they wish. Turning around for the way back takes the
+// station's transfer time, but no margin.
 pub spec fn sets_out(timetable: Timetable, route: Route, start: Int, journey: Journey) -> Bool {
   is_possible(timetable, journey, route.wishes.margin)
     and (if route.wishes.changes is some(limit) { journey.legs.size - 1 <= limit })
@@ -95,6 +104,7 @@ pub spec fn sets_out(timetable: Timetable, route: Route, start: Int, journey: Jo
     and (if route.alighting() is some(off) {
       allows_change(timetable, off, journey.legs[0], route.wishes.margin)
     })
+    and (if route.outward is some(off) { allows_change(timetable, off, journey.legs[0], 0) })
 }
 
 // These rides take the traveler to the via or through it, if there is one.

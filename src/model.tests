@@ -116,7 +116,8 @@ fn Railway.connects(self, hall: Hall, arrival: Int, onto: Ride, margin: Int) -> 
 }
 
 // When the traveler gets to the origin, and the hall that a train brings them to, if one does.
-pub data Start { time: Int = 0, hall: Hall? = none }
+// On the way back, `outward` has the hall and the time at which they got off the outward journey.
+pub data Start { time: Int = 0, hall: Hall? = none, outward: (Hall, Int)? = none }
 
 // Lists every pair of a first and a last ride that connect as wished, with the fewest trains that
 // it takes.
@@ -131,6 +132,10 @@ pub fn Railway.journeys(
   var found = List<Outline>()
   for first in rides.filter(ride => ride.from.station == origin and ride.departure >= start.time) {
     if start.hall is some(hall) and not @connects(hall, start.time, first, wishes.margin) {
+      continue
+    }
+
+    if start.outward is some((hall, arrival)) and not @connects(hall, arrival, first, 0) {
       continue
     }
 

@@ -41,6 +41,7 @@ pub spec fn goes_on_from(
     and query.route.wishes.margin == route.wishes.margin
     and query.route.wishes.via
       == (if meets_via(timetable, route, journey.legs[..missed]) { none } else { route.wishes.via })
+    and query.route.outward == (if missed > 0 { none } else { route.outward })
     and off.hall == hall
     and if clock is some(told) { is_told(off.time, told, due) } else { off.time == leg.departure() }
 }
@@ -95,6 +96,7 @@ pub fn query_after_miss(
       ..route,
       origin: leg.from.station(),
       after: LateArrival { ..due, time },
+      outward: if missed > 0 { none } else { route.outward },
       wishes,
     },
     not_before: leg.departure() + 1,
@@ -129,6 +131,7 @@ pub proof fn no_journey_is_hidden(
       route: Route {
         origin: journey.origin(),
         destination: route.destination,
+        outward: route.outward,
         wishes: route.wishes,
       },
       not_before: late.time,

@@ -1,4 +1,5 @@
 import ./fixtures { at }
+import ./journey { Arrival }
 import ./model { Railway, Service, day_zero, outline, stop }
 import ./results { Results }
 import ./search
@@ -53,6 +54,17 @@ test "when the delay grows, the second plan still allows for the walk from the l
   query = query_after_miss(junction(1), first.query.route, first.page[0], missed: 0, clock: 30)
   second = try Results.find(junction(1), query, :leave_from(0))
   expect outline(second.page[0]).departure == 38
+}
+
+test "after missing the way back's first train, the walk from the outward train still counts" {
+  outward = Arrival { hall: Hall { station: 1, index: 0 }, time: day_zero() + 10 }
+  route = Route { origin: 1, destination: 2, outward }
+  planned = try search.earliest_arrival(junction(1), route, outward.time)
+  expect outline(planned).departure == 15
+
+  query = query_after_miss(junction(1), route, planned, missed: 0, clock: none)
+  replanned = try Results.find(junction(1), query, :leave_from(0))
+  expect outline(replanned.page[0]).departure == 18
 }
 
 test "a told time is on the day that makes sense" {

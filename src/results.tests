@@ -1,7 +1,9 @@
 import random
 import ./fixtures { at }
-import ./model { Railway, Service, day_zero, outline, stop }
+import ./journey { Arrival }
+import ./model { Railway, Service, Start, day_zero, outline, stop }
 import ./plan
+import ./timetable { Hall }
 import ./wishes { Wishes }
 
 // Returns `from` and every page beyond it.
@@ -15,11 +17,12 @@ fn all_pages(from: Results?, turn: fn(Results) -> Results?) -> List<Results> {
   pages
 }
 
-fn check_paging(railway: Railway, wishes: Wishes) {
+fn check_paging(railway: Railway, wishes: Wishes, start: Start = Start {}) {
   built = railway.timetable()
+  outward = start.outward.map(((hall, time)) => Arrival { hall, time: day_zero() + time })
   for (destination, floor) in [(1, 0), (2, 0), (3, 0), (4, 1435)] {
     query = Query {
-      route: Route { origin: 0, destination, wishes },
+      route: Route { origin: 0, destination, outward, wishes },
       not_before: day_zero() + floor,
     }
 
@@ -31,7 +34,7 @@ fn check_paging(railway: Railway, wishes: Wishes) {
 
     listed = forward.flat_map(results => results.page)
     expect listed.map(outline)
-      == railway.best_journeys(0, destination, wishes: wishes).filter(one => one.departure >= floor)
+      == railway.best_journeys(0, destination, start, wishes).filter(one => one.departure >= floor)
     expect backward.reversed().flat_map(results => results.page) == listed
     for index in 1..forward.size { expect forward[index].earlier(built) == forward[index - 1] }
     for index in 1..backward.size { expect backward[index].later(built) == backward[index - 1] }
@@ -45,6 +48,12 @@ test "paging either way lists exactly the model's best journeys" (seed: u64) {
 test "with wishes too, paging lists exactly the model's best journeys" (seed: u64) {
   var rng = random.new(~seed)
   check_paging(Railway.draw(seed), model.draw_wishes(edit rng))
+}
+
+test "after an outward journey too, paging lists exactly the model's best journeys" (seed: u64) {
+  var rng = random.new(~seed)
+  start = Start { outward: (Hall { station: 0, index: rng.below(2) }, 1415 + rng.below(40)) }
+  check_paging(Railway.draw(seed), model.draw_wishes(edit rng), start)
 }
 
 test "an anchor includes a journey at that very minute" {
