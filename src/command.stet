@@ -6,7 +6,7 @@ import ./swiss_time { ClockTime }
 import ./wishes { ChangeLimit, Margin }
 
 // What the caller can say to move the inquiry on. Any line that isn't a keyword is an answer.
-// `wish` holds none if its value is missing or bad.
+// `wish` holds none if its value is missing or bad, and `way_back` if its value is bad.
 pub type Request =
   | answer(Text)
   | details(Int)
@@ -16,6 +16,7 @@ pub type Request =
   | back
   | missed(Miss)
   | wish(Wish?)
+  | way_back(WayBack?)
 
 // A value of none lifts the wish, as does a margin of 0.
 pub type Wish = via(Text?) | changes(ChangeLimit?) | margin(Margin)
@@ -27,6 +28,9 @@ pub data Miss { train: Int? = none, clock: ClockTime? = none }
 pub fn Miss.or_at(self, earlier: ClockTime?) -> Miss {
   Miss { train: @train, clock: @clock else earlier }
 }
+
+// When the caller wants to start back. With no time, it's as soon as they arrive.
+pub data WayBack { clock: ClockTime? = none }
 
 // `language` holds none if the caller named no language that we speak.
 pub type Command = language(Language?) | help(asked_in: Language) | quit | request(Request)
@@ -48,6 +52,8 @@ pub fn parse(line: Str) -> Command {
     ["details" | "dettagli", word] if word.to_int() is some(number) => :request(:details(number))
     ["verpasst" | "manque" | "perso" | "missed", ..] if parse_miss(words[1..]) is some(miss) =>
       :request(:missed(miss))
+    ["ruckfahrt" | "rueckfahrt" | "rentrer" | "ritorno" | "return", ..] =>
+      :request(:way_back(parse_way_back(words[1..])))
     ["via" | "uber" | "ueber" | "par", ..] => :request(:wish(parse_via(words[1..].join(" "))))
     ["umstiege" | "changements" | "cambi" | "changes", ..] =>
       :request(:wish(parse_limit(words[1..].join(" "))))
@@ -78,6 +84,14 @@ pub fn parse_miss(words: [Str]) -> Miss? {
     [word] if word.to_int() is some(train) => Miss { train }
     [clock] => Miss { clock: try swiss_time.parse_clock(clock) }
     [train, clock] => Miss { train: try train.to_int(), clock: try swiss_time.parse_clock(clock) }
+    else => none
+  }
+}
+
+fn parse_way_back(words: [Str]) -> WayBack? {
+  match words {
+    [] => WayBack {}
+    [clock] => WayBack { clock: try swiss_time.parse_clock(clock) }
     else => none
   }
 }

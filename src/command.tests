@@ -4,6 +4,8 @@ test "each keyword in README.md means the same in all four languages" {
     ("earlier|früher|frueher|plus tôt|prima|-", :request(:earlier)),
     ("later|später|spaeter|plus tard|dopo|+", :request(:later)),
     ("missed|verpasst|manqué|perso", :request(:missed(Miss {}))),
+    ("return|rückfahrt|rueckfahrt|rentrer|ritorno", :request(:way_back(WayBack {}))),
+    ("return 17:00|rückfahrt 17h|rentrer 17h00", :request(:way_back(WayBack { clock: 1020 }))),
     ("back|zurück|zurueck|retour|indietro", :request(:back)),
     ("new|neu|nouveau|nuovo", :request(:restart)),
     (

@@ -1,7 +1,7 @@
 // The course of an inquiry. Nothing here knows which language the caller reads.
 part dialogue/meaning
 
-import ./command { Miss, Request, Wish }
+import ./command { Miss, Request, WayBack, Wish }
 import ./journey { Journey, Route }
 import ./listing { Query }
 import ./names
@@ -10,6 +10,7 @@ import ./results { Anchor, Results }
 import ./swiss_time { ClockTime, Instant }
 import ./timetable { StationId, Timetable }
 import ./travel_time
+import ./way_back
 import ./wishes { Wishes }
 
 // `which_via` asks which station was meant as the via, and keeps the screen that the caller was on.
@@ -124,8 +125,10 @@ pub fn Stage.after(self, timetable: Timetable, request: Request, now: Instant) -
       after_miss(timetable, results, journey, miss)
     (:results(results, :which_missed(journey, clock)), :missed(miss)) =>
       after_miss(timetable, results, journey, miss.or_at(clock))
-    (:results(_, :list), :missed(_)) => fail Problem.no_open_journey
-    (_, :details(_) | :earlier | :later | :missed(_)) => fail Problem.no_results_yet
+    (:results(results, :details(journey) | :which_missed(journey, _)), :way_back(wanted)) =>
+      :results(search_back(timetable, results.query.route, journey, wanted), :list)
+    (:results(_, :list), :missed(_) | :way_back(_)) => fail Problem.no_open_journey
+    (_, :details(_) | :earlier | :later | :missed(_) | :way_back(_)) => fail Problem.no_results_yet
   }
 }
 
@@ -139,7 +142,7 @@ fn Stage.previous(self) -> Stage {
     :station(StationQuestion { origin, choices, wishes }) =>
       ask_station(if choices.is_empty() { none } else { origin }, wishes)
     :time(route) => ask_station(route.origin, route.wishes)
-    :results(results, :list) => :time(Route { ..results.query.route, after: none })
+    :results(results, :list) => :time(Route { ..results.query.route, after: none, outward: none })
     :results(results, :details(_)) => :results(results, :list)
     :results(results, :which_missed(journey, _)) => :results(results, :details(journey))
     :which_via(_, behind) => behind
@@ -279,4 +282,13 @@ fn after_miss(timetable: Timetable, results: Results, journey: Journey, miss: Mi
   missed = index_of(miss.train else trains, trains)
   query = replan.query_after_miss(timetable, results.query.route, journey, missed, miss.clock)
   :results(first_page(timetable, query, :leave_from(query.not_before)), :list)
+}
+
+fn search_back(timetable: Timetable, route: Route, journey: Journey, wanted: WayBack?) -> Results {
+  claim if succeeds { answers_way_back(timetable, route, journey, wanted, result) }
+  claim if fails problem { refuses_way_back(timetable, route, journey, wanted, problem) }
+
+  WayBack { clock } = wanted else fail Problem.unknown_time
+  query = way_back.query_after(route, journey)
+  first_page(timetable, query, way_back.anchor_after(journey, clock))
 }

@@ -339,7 +339,8 @@ test "before a language is chosen, help comes in the language that it's asked in
 
 test "before a language is chosen, a command gets the greeting again, and quit works" {
   var caller = Caller("rm")
-  expect caller.say(each("later", "missed", "details 1", "language rm")) == wording.greeting()
+  expect caller.say(each("later", "missed", "details 1", "language rm", "margin 5", "return"))
+    == wording.greeting()
   expect caller.session == Session()
   expect caller.say("fin").encode() == "221 Adieu!\r\n"
 }
@@ -347,7 +348,8 @@ test "before a language is chosen, a command gets the greeting again, and quit w
 const phrases = [
   "", "1", "2", "4", "later", "earlier", "missed", "missed 1", "missed 2 03:00", "back", "new", "?",
   "Zürich", "Locarno", "now", "arrive 2027-07-01", "language fr", "lingua it", "via Basel",
-  "via Locarno", "via off", "changes 0", "changes 9", "margin 60",
+  "via Locarno", "via off", "changes 0", "changes 9", "margin 60", "return", "return 02:30",
+  "return x",
 ]
 
 type Utterance = phrase(u8) | noise(Text)

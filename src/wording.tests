@@ -193,6 +193,17 @@ test "every language names the same day, and the same arrival for a new plan" {
   voice.check(voice.validity(), ["day7 2026-12-13", "day6 2027-12-11"])
 }
 
+test "every language names the same arrival on the way back" {
+  language = each(Language.all)
+  var caller = Caller("{language}|Genf|Chur|3.3.2027 09:00")
+  note = copy caller.say("1|return 8:00").lines[1]
+  Voice { timetable: caller.swiss, language }.check(
+    note,
+    ["day3 2027-03-03", "13:52"],
+    [language.pick("Chur", "Coire", "Coira", "Chur")],
+  )
+}
+
 test "every language shows the same wishes, stop at the via and margin" {
   language = each(Language.all)
   var caller = Caller("{language}|Genf|Basel SBB|via Bern|changes 3|margin 20")
@@ -227,6 +238,7 @@ test "in each language, a reply uses the words that give it its meaning" {
     (change, 211, "18 min Wartezeit|18 min d'attente|18 min di attesa|18 min wait"),
     (change, 211, "davon 8 min|dont 8 min|di cui 8 min|including 8 min"),
     ("{change}|missed", 210, "Ihrer Ankunft|votre arrivée|suo arrivo|your arrival"),
+    ("{change}|return", 210, "Rückfahrt nach|Trajet de retour|Ritorno dopo|The way back"),
     ("Bern|Thun|2026-12-13|earlier", 450, "Keine frühere|relation plus tôt|precedente|no earlier"),
     (
       "Bern|Thun|2027-12-11 23:30|later",

@@ -47,6 +47,9 @@ pub spec fn is_answer(
     } else {
       text.size == 0 and next == stage
     }
+    (:results(results, :details(journey) | :which_missed(journey, _)), :way_back(wanted)) => next
+        is :results(found, :list)
+      and answers_way_back(timetable, results.query.route, journey, wanted, found)
     (:results(results, :details(journey) | :which_missed(journey, _)), _) => reported_miss(
       stage, request,
     ) is some(miss) and answers_miss(timetable, results, journey, miss, next)
@@ -85,6 +88,7 @@ spec fn asks_time(stage: Stage, origin: StationId, destination: StationId, wishe
     and route.origin == origin
     and route.destination == destination
     and route.after is none
+    and route.outward is none
     and route.wishes == wishes
 }
 
@@ -213,6 +217,18 @@ spec fn answers_miss(
     and found.is_page_at(timetable, query, :leave_from(query.not_before))
 }
 
+spec fn answers_way_back(
+  timetable: Timetable,
+  route: Route,
+  journey: Journey,
+  wanted: WayBack?,
+  found: Results,
+) -> Bool {
+  WayBack { clock } = wanted else return false
+  query = way_back.query_after(route, journey)
+  found.is_page_at(timetable, query, way_back.anchor_after(journey, clock))
+}
+
 // What the refusal tells the caller is true. So a request that can be met isn't refused.
 pub spec fn is_reason(
   timetable: Timetable,
@@ -240,7 +256,9 @@ pub spec fn is_reason(
       some(number) => refuses_number(number, results.page.size, problem)
       none => problem == :unknown_command and text.size > 0
     }
-    (:results(_, :list), :missed(_)) => problem == :no_open_journey
+    (:results(_, :list), :missed(_) | :way_back(_)) => problem == :no_open_journey
+    (:results(results, :details(journey) | :which_missed(journey, _)), :way_back(wanted)) =>
+      refuses_way_back(timetable, results.query.route, journey, wanted, problem)
     (:results(results, :details(journey) | :which_missed(journey, _)), _) => match reported_miss(
       stage, request,
     ) {
@@ -366,4 +384,17 @@ spec fn refuses_miss(
   query = replan.query_after_miss(timetable, results.query.route, journey, missed, miss.clock)
   problem == :no_connection(query.route.wishes)
     and has_no_connection(timetable, query, :leave_from(query.not_before))
+}
+
+spec fn refuses_way_back(
+  timetable: Timetable,
+  route: Route,
+  journey: Journey,
+  wanted: WayBack?,
+  problem: Problem,
+) -> Bool {
+  WayBack { clock } = wanted else return problem == :unknown_time
+  query = way_back.query_after(route, journey)
+  problem == :no_connection(query.route.wishes)
+    and has_no_connection(timetable, query, way_back.anchor_after(journey, clock))
 }

@@ -67,18 +67,37 @@ fn Voice.list(self, results: Results) -> List<Text> {
 
   route = results.query.route
   var heading: List<Text> = [@route(route)]
-  if route.after is some(late) { heading.push(@replanned_note(route.origin, late.time)) }
+  if route.after is some(late) {
+    heading.push(@replanned_note(route.origin, late.time))
+  } else if route.outward is some(off) {
+    heading.push(@way_back_note(route.origin, off.time))
+  }
+
   heading + @wishes_line(route.wishes) + columns(rows)
+}
+
+fn Voice.place_and_time(self, station: StationId, instant: Int) -> Text {
+  "{@station(station)}, {@date(date_at(instant))} {clock_text(instant)}"
 }
 
 // Says which arrival the new plan assumes, so that the caller can see if it's wrong.
 fn Voice.replanned_note(self, station: StationId, arrival: Int) -> Text {
-  when = "{@station(station)}, {@date(date_at(arrival))} {clock_text(arrival)}"
+  when = @place_and_time(station, arrival)
   @say(
     "Neu geplant ab Ihrer Ankunft: {when}",
     "Recalculé depuis votre arrivée : {when}",
     "Ricalcolato dal suo arrivo: {when}",
     "Replanned from your arrival: {when}",
+  )
+}
+
+fn Voice.way_back_note(self, station: StationId, arrival: Int) -> Text {
+  when = @place_and_time(station, arrival)
+  @say(
+    "Rückfahrt nach Ihrer Ankunft: {when}",
+    "Trajet de retour, après votre arrivée : {when}",
+    "Ritorno dopo il suo arrivo: {when}",
+    "The way back, after your arrival: {when}",
   )
 }
 

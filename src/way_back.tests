@@ -1,0 +1,151 @@
+// Whole calls in which the traveler asks for the way back.
+import ./caller { Caller }
+
+const to_thun = "en|Bern|Thun|3.3.2027 09:00|1"
+const to_chur = "en|Genève|Chur|3.3.2027 09:00|1"
+
+// Returns when each journey in the reply to the last of the lines leaves, as in "Wed 09:06".
+fn departures(edit caller: Caller, lines: Str) -> List<Text> {
+  caller.offers(lines).map(offer => "{offer[..3]} {offer[15..20]}")
+}
+
+test "return lists the way back from the arrival, and back forgets that arrival" {
+  var caller = Caller(to_thun)
+  offers = caller.offers("return")
+  expect departures(edit caller, "") == ["Wed 09:36", "Wed 10:06", "Wed 10:36", "Wed 11:06"]
+  expect caller.say("").lines[..2]
+    == ["Thun → Bern", "The way back, after your arrival: Thun, Wed 2027-03-03 09:24"]
+  expect caller.say("earlier").status.code == 450
+
+  french = caller.say("language fr").lines
+  expect french[1] == "Trajet de retour, après votre arrivée : Thoune, mer 03.03.2027 09:24"
+  for index, offer in offers { expect french[index + 2].contains(offer[15..]) }
+
+  expect caller.say("retour").encode().starts_with("312-Thoune → Berne\r\n312 Quand ?")
+  expect caller.say("3.3.2027 08:00").lines[1].starts_with("1  mer 03.03.2027  08:06")
+}
+
+test "earlier goes before the time that was given, but not before the arrival" {
+  var caller = Caller(to_thun)
+  expect departures(edit caller, "rückfahrt 12:00")[0] == "Wed 12:06"
+
+  heading = copy caller.say("").lines[..2]
+  expect departures(edit caller, "earlier") == ["Wed 10:06", "Wed 10:36", "Wed 11:06", "Wed 11:36"]
+  expect departures(edit caller, "earlier") == ["Wed 09:36"]
+  expect caller.say("earlier").status.code == 450
+  for line in ["", "later", "later|later", "2|back"] {
+    expect caller.say(line).lines[..2] == heading
+  }
+}
+
+test "a time before the arrival means the next day" {
+  var caller = Caller(to_thun)
+  (line, first) =
+    each(("rentrer 9h", "Thu 09:06"), ("return 9:23", "Thu 09:36"), ("return 9h24", "Wed 09:36"))
+  expect departures(edit caller, line)[0] == first
+}
+
+test "the way back has a way back" {
+  var caller = Caller(to_thun)
+  expect caller.offers("ritorno 17:00")[0] == "Wed 2027-03-03 17:06 → 17:24"
+  expect departures(edit caller, "1|return")[0] == "Wed 17:34"
+  expect caller.say("").lines[..2]
+    == ["Bern → Thun", "The way back, after your arrival: Bern, Wed 2027-03-03 17:24"]
+}
+
+test "wishes and missed work on the way back as on any search" {
+  var caller = Caller(to_chur)
+  expect caller.offers("return 17:00")[0] == "Wed 2027-03-03 17:08 → 21:19"
+  expect caller.offers("margin 2")[0] == "Wed 2027-03-03 17:08 → 22:19"
+  expect caller.say("").lines[1] == "The way back, after your arrival: Chur, Wed 2027-03-03 13:52"
+  expect caller.offers("margin 0|1|missed")[0] == "Wed 2027-03-03 19:33 → 22:19"
+  expect caller.say("").lines[0] == "Zurich Main Station → Geneva"
+}
+
+test "a traveler who misses the way back's first train needs no time to change" {
+  var caller = Caller("{to_thun}|return 17:00|1")
+  expect departures(edit caller, "missed 17:36")[0] == "Wed 17:36"
+
+  lines = caller.say("").lines
+  expect lines[1] == "Replanned from your arrival: Thun, Wed 2027-03-03 17:36"
+  expect lines[2].starts_with("1  ")
+}
+
+test "the way back keeps the wishes" {
+  var caller = Caller("en|Lausanne|Zürich HB|via Bienne|changes 1|3.3.2027 09:00|1")
+  expect caller.offers("return 17:00")[0] == "Wed 2027-03-03 17:27 → 19:45"
+
+  lines = caller.say("").lines
+  expect lines[2] == "Wishes: via Biel/Bienne, at most 1 change" and lines[3].contains("direct")
+}
+
+test "no wish brings back a journey that leaves before the arrival" {
+  var caller = Caller("{to_chur}|return")
+  _ = caller.say(each("margin 60", "changes 1", "via Basel|1", "2|via Luzern|via off"))
+  expect departures(edit caller, "")[0] == "Wed 14:08"
+  expect caller.say("earlier").status.code == 450
+}
+
+test "turning around takes the station's transfer time, but no margin" {
+  // The train gets in at 10:27, which is a minute too late for the 10:33.
+  var caller = Caller("en|Bern|Zürich HB|3.3.2027 09:00|1")
+  expect departures(edit caller, each("return", "return 10:30"))[0] == "Wed 11:33"
+  expect caller.say("earlier").status.code == 450
+  expect departures(edit caller, "new|Bern|Thun|margin 60|3.3.2027 09:00|1|return")[0]
+    == "Wed 09:36"
+}
+
+test "a time counts from the day of the arrival, and not of the departure" {
+  var caller = Caller("en|Genève|Basel SBB|5.3.2027 21:00|1")
+  expect caller.offers("return 16:00")[0] == "Sat 2027-03-06 16:04 → 19:53"
+  expect caller.say("").lines[1].ends_with("Basel SBB, Sat 2027-03-06 03:10")
+}
+
+test "when the clocks change, a time is the first that isn't before the arrival" {
+  (outward, line, first) = each(
+    ("28.3.2027 00:30|1", "return 02:30", "Sun 2027-03-28 03:40"),
+    ("31.10.2027 00:30|2", "return 02:30", "Sun 2027-10-31 02:40 CEST"),
+    ("31.10.2027 00:30|2", "return 02:00", "Sun 2027-10-31 03:40"),
+    ("31.10.2027 00:30|3", "return 02:30", "Sun 2027-10-31 03:40"),
+    ("31.10.2027 00:30|3", "return 02:00", "Mon 2027-11-01"),
+  )
+  var caller = Caller("en|Basel SBB|Olten|{outward}")
+  expect caller.offers(line)[0].starts_with(first)
+}
+
+test "with no way back, the refusal names the wishes and the journey stays open" {
+  var caller = Caller("en|Zermatt|St. Moritz|changes 0|24.10.2027 08:00")
+  details = caller.say("1")
+  expect caller.say("return")
+    .encode()
+    .starts_with("450-There is no connection that meets these wishes: at most 0 changes. ")
+  expect caller.say("") == details
+}
+
+test "return comes too soon until a journey is open" {
+  steps = each("en", "en|Bern", "en|Basel", "en|Bern|Thun", "{to_thun}|back", "{to_thun}|return")
+  var caller = Caller(steps)
+  before = copy caller.session
+  for line in ["return", "return 17:00", "return x"] {
+    expect caller.say(line).status.code == 503 and caller.session == before
+  }
+}
+
+test "a value that isn't a clock time is refused, and changes nothing" {
+  var caller = Caller(each(to_thun, "{to_chur}|via Basel", "en|Bern|St. Moritz|now|1|missed 12:55"))
+  before = copy caller.session
+  for value in ["x", "17:00 18:00", "17", "24:00", "now", "tomorrow 17:00", "4.3.2027"] {
+    expect caller.say("return {value}").status.code == 500 and caller.session == before
+  }
+}
+
+test "return drops the question which train was missed, or which via was meant" {
+  var plain = Caller("en|Bern|St. Moritz|now|1"), asked = copy plain
+  expect asked.say(
+    each("missed", "missed 12:55", "via Basel", "missed|via Basel")
+  ).status.code is 320 | 321
+
+  line = each("return", "return 17:00")
+  expect asked.say(line) == plain.say(line) and asked.session == plain.session
+  expect plain.say("").status == :list
+}
