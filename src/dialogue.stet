@@ -142,7 +142,10 @@ fn Stage.previous(self) -> Stage {
     :station(StationQuestion { origin, choices, wishes }) =>
       ask_station(if choices.is_empty() { none } else { origin }, wishes)
     :time(route) => ask_station(route.origin, route.wishes)
-    :results(results, :list) => :time(Route { ..results.query.route, after: none, outward: none })
+    :results(results, :list) => {
+      Route { origin, destination, wishes, .. } = results.query.route
+      :time(Route { origin, destination, wishes })
+    }
     :results(results, :details(_)) => :results(results, :list)
     :results(results, :which_missed(journey, _)) => :results(results, :details(journey))
     :which_via(_, behind) => behind
@@ -290,5 +293,11 @@ fn search_back(timetable: Timetable, route: Route, journey: Journey, wanted: Way
 
   WayBack { clock } = wanted else fail Problem.unknown_time
   query = way_back.query_after(route, journey)
+
+  // A search can begin as a round trip, and lose its via in a new plan.
+  if query.route.wishes.via is none and query.route.origin == query.route.destination {
+    fail Problem.same_station
+  }
+
   first_page(timetable, query, way_back.anchor_after(journey, clock))
 }

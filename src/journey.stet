@@ -70,13 +70,14 @@ pub spec fn is_possible(timetable: Timetable, journey: Journey, margin: Int) -> 
 // train that brought them, and none if they came by no train.
 pub data LateArrival { time: Int, hall: Hall? }
 
-// `after` is set in a new plan, which follows a missed train. `outward` is set on the way back, and
-// is where and when the outward journey ended. It lasts until another train has brought the
-// traveler somewhere.
+// `after` and `began_at` are set in a new plan, which follows a missed train. `outward` is set on
+// the way back, and is where and when the outward journey ended. It lasts until another train has
+// brought the traveler somewhere.
 pub data Route {
   origin: StationId,
   destination: StationId,
   after: LateArrival? = none,
+  began_at: StationId? = none,
   outward: Arrival? = none,
   wishes: Wishes = Wishes {},
 }
@@ -85,6 +86,9 @@ pub data Route {
     (some(hall), none) | (none, some(hall)) => hall.station == origin
     (some(_), some(_)) => false
   }
+
+// Where the search began, before any train was missed.
+pub fn Route.first_origin(self) -> StationId { @began_at else @origin }
 
 // If a train brings the traveler to the origin, boarding there is a change too.
 pub fn Route.alighting(self) -> Arrival? {

@@ -36,6 +36,7 @@ pub spec fn goes_on_from(
 
   query.route.origin == leg.from.station()
     and query.route.destination == route.destination
+    and query.route.first_origin() == route.first_origin()
     and query.not_before == leg.departure() + 1
     and query.route.wishes.changes == route.wishes.changes
     and query.route.wishes.margin == route.wishes.margin
@@ -96,6 +97,7 @@ pub fn query_after_miss(
       ..route,
       origin: leg.from.station(),
       after: LateArrival { ..due, time },
+      began_at: route.first_origin(),
       outward: if missed > 0 { none } else { route.outward },
       wishes,
     },

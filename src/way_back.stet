@@ -6,12 +6,16 @@ import ./swiss_time { ClockTime }
 
 // `journey` is one of those that were listed for `route`.
 pub fn query_after(route: Route, journey: Journey) -> Query {
+  destination = route.first_origin()
+  var wishes = route.wishes
+  if wishes.via == destination { wishes.via = none }
+
   Query {
     route: Route {
       origin: journey.destination(),
-      destination: route.origin,
+      destination,
       outward: journey.last_leg().alighting(),
-      wishes: route.wishes,
+      wishes,
     },
     not_before: journey.arrival(),
   }

@@ -79,6 +79,44 @@ test "the way back keeps the wishes" {
   expect lines[2] == "Wishes: via Biel/Bienne, at most 1 change" and lines[3].contains("direct")
 }
 
+test "after a new plan, the way back goes to where the search began" {
+  var caller = Caller("{to_chur}|missed")
+  expect caller.offers("")[0] == "Wed 2027-03-03 13:38 → 14:52"
+
+  var missed_twice = copy caller
+  expect missed_twice.say("1|missed|margin 5|later|1|return").lines[0] == "Chur → Geneva"
+
+  expect caller.offers("1|return 17:00")[0] == "Wed 2027-03-03 17:08 → 21:19"
+  expect caller.say("").lines[0] == "Chur → Geneva"
+  expect departures(edit caller, "earlier") == ["Wed 15:08", "Wed 16:08"]
+  expect caller.say("1|missed|1|return").lines[0] == "Geneva → Chur"
+}
+
+test "the way back drops a via that is now the destination" {
+  var caller = Caller("{to_chur}|missed")
+  expect caller.offers("via Genève")[0].ends_with("→ 20:52")
+  expect caller.offers("1|return 8:00")[0] == "Thu 2027-03-04 08:08 → 12:19"
+
+  lines = caller.say("").lines
+  expect lines[0] == "Chur → Geneva" and lines[2].starts_with("1  ")
+}
+
+test "a time that is given after back begins a new search" {
+  var caller = Caller("{to_chur}|missed|back|3.3.2027 15:00|1")
+  expect caller.say("return").lines[0] == "Chur → Zurich Main Station"
+}
+
+test "a round trip has a way back only while it has its via" {
+  var caller = Caller("en|Brig|Visp|via Zermatt|3.3.2027 09:00|1|missed 2|back|3.3.2027 10:00|1")
+  var with_via = copy caller
+  lines = with_via.say("return").lines
+  expect lines[0] == "Visp → Visp" and lines[2] == "Wishes: via Zermatt"
+
+  expect caller.say("missed 2").lines[0] == "Zermatt → Visp"
+  details = caller.say("1")
+  expect caller.say("return").status.code == 500 and caller.say("") == details
+}
+
 test "no wish brings back a journey that leaves before the arrival" {
   var caller = Caller("{to_chur}|return")
   _ = caller.say(each("margin 60", "changes 1", "via Basel|1", "2|via Luzern|via off"))

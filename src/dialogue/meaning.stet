@@ -88,6 +88,7 @@ spec fn asks_time(stage: Stage, origin: StationId, destination: StationId, wishe
     and route.origin == origin
     and route.destination == destination
     and route.after is none
+    and route.began_at is none
     and route.outward is none
     and route.wishes == wishes
 }
@@ -395,6 +396,10 @@ spec fn refuses_way_back(
 ) -> Bool {
   WayBack { clock } = wanted else return problem == :unknown_time
   query = way_back.query_after(route, journey)
+  if problem == :same_station {
+    return query.route.wishes.via is none and query.route.origin == query.route.destination
+  }
+
   problem == :no_connection(query.route.wishes)
     and has_no_connection(timetable, query, way_back.anchor_after(journey, clock))
 }
