@@ -156,7 +156,7 @@ test "details give trains, platforms and waits" {
     "2  IRN 3, train 9035, towards Basel SBB",
     "   dep.  02:40+1  Olten      platform 11",
     "   arr.  03:10+1  Basel SBB  platform 11",
-    "missed [number] [arrival time] | back | new | quit",
+    "missed [number] [arrival time] | return [time] | back | new | quit",
   ]
 }
 

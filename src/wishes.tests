@@ -221,7 +221,7 @@ test "details show the wishes, the stop at the via, and the margin apart from th
     "2  IRN 3, train 9035, towards Basel SBB",
     "   dep.  02:40+1  Olten      platform 11",
     "   arr.  03:10+1  Basel SBB  platform 11",
-    "missed [number] [arrival time] | back | new | quit",
+    "missed [number] [arrival time] | return [time] | back | new | quit",
   ]
 }
 

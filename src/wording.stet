@@ -102,10 +102,10 @@ fn Voice.prompt(self, stage: Stage) -> Text {
       "Number for details | earlier | later | via | changes | margin | new | quit",
     )
     :results(_, :details(_)) => @say(
-      "verpasst [Nummer] [Ankunftszeit] | zurück | neu | ende",
-      "manqué [numéro] [heure d'arrivée] | retour | nouveau | fin",
-      "perso [numero] [ora di arrivo] | indietro | nuovo | fine",
-      "missed [number] [arrival time] | back | new | quit",
+      "verpasst [Nummer] [Ankunftszeit] | rückfahrt [Zeit] | zurück | neu | ende",
+      "manqué [numéro] [heure d'arrivée] | rentrer [heure] | retour | nouveau | fin",
+      "perso [numero] [ora di arrivo] | ritorno [ora] | indietro | nuovo | fine",
+      "missed [number] [arrival time] | return [time] | back | new | quit",
     )
     :results(_, :which_missed(..)) => @say(
       "Welchen Zug haben Sie verpasst? (Nummer)",

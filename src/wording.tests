@@ -1,7 +1,7 @@
 // Reads the facts back out of the replies, and compares them with the journeys that they describe.
 // Dates, times and transfer times are worked out here without the program's helpers.
 import ./caller { Caller }
-import ./command { Miss }
+import ./command { Miss, WayBack }
 import ./fixtures { at }
 import ./listing { Query }
 import ./plan
@@ -299,13 +299,20 @@ test "the commands and times that are suggested mean the same in each language" 
 
   on_details =
     (try caller.say("1").lines.last()).split('|').map(text => command.parse(text.cut('[').0))
-  expect on_details == [:request(:missed(Miss {})), :request(:back), :request(:restart), :quit]
+  expect on_details == [
+    :request(:missed(Miss {})),
+    :request(:way_back(WayBack {})),
+    :request(:back),
+    :request(:restart),
+    :quit,
+  ]
 
-  in_help = caller.say("?").lines[2..13].map(line => command.parse(line.cut_text("  ").0))
+  in_help = caller.say("?").lines[2..14].map(line => command.parse(line.cut_text("  ").0))
   expect in_help is [
     :request(:earlier),
     :request(:later),
     :request(:missed(Miss { train: some(2), clock: some(555) })),
+    :request(:way_back(some(WayBack { clock: some(1020) }))),
     :request(:wish(some(:via(some("olten"))))),
     :request(:wish(some(:changes(some(1))))),
     :request(:wish(some(:margin(10)))),
