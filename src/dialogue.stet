@@ -99,6 +99,16 @@ pub fn Stage.after(self, timetable: Timetable, request: Request, now: Instant) -
     result.wishes().margin == @wishes().margin
   }
 
+  // From one list to the next, only `return` moves the start of the search. Only that or a missed
+  // change makes the way back forget the arrival that it has to wait for.
+  claim if succeeds
+      and request is not :way_back(_)
+      and listed_route(self) is some(before)
+      and listed_route(result) is some(next) {
+    next.first_origin() == before.first_origin()
+      and (next.outward == before.outward or next.after?.hall is not none)
+  }
+
   match (self, request) {
     (_, :restart) => ask_station(origin: none, wishes: @wishes())
     (_, :back) => @previous()

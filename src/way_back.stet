@@ -1,11 +1,29 @@
 // Plans the way back from where a journey ends.
-import ./journey { Journey, Route }
+import time { Date }
+import ./journey { Arrival, Journey, Route }
 import ./listing { Query }
-import ./results { Anchor }
+import ./results { Anchor, Results }
 import ./swiss_time { ClockTime }
+import ./timetable { Timetable }
 
 // `journey` is one of those that were listed for `route`.
 pub fn query_after(route: Route, journey: Journey) -> Query {
+  // It's a search of its own, from the end of the journey to where the first search began.
+  claim result.route.origin == journey.destination()
+  claim result.route.destination == (route.began_at else route.origin)
+  claim result.route.after is none and result.route.began_at is none
+
+  // The list reaches back just to the arrival.
+  claim result.not_before == journey.arrival()
+  claim result.route.outward
+    == Arrival { hall: journey.last_leg().to.platform.hall, time: journey.arrival() }
+
+  // The wishes stay, except for a via that is now the destination.
+  claim result.route.wishes.changes == route.wishes.changes
+  claim result.route.wishes.margin == route.wishes.margin
+  claim result.route.wishes.via
+    == (if route.wishes.via == result.route.destination { none } else { route.wishes.via })
+
   destination = route.first_origin()
   var wishes = route.wishes
   if wishes.via == destination { wishes.via = none }
@@ -23,6 +41,31 @@ pub fn query_after(route: Route, journey: Journey) -> Query {
 
 // `clock` is when the traveler wants to leave, if they have said.
 pub fn anchor_after(journey: Journey, clock: ClockTime?) -> Anchor {
+  claim result is :leave_from(start) and match clock {
+    none => start == journey.arrival()
+    some(told) => start >= journey.arrival()
+      and any day: Date { swiss_time.occurrences(day, told).has(start) }
+  }
+
   wanted = clock else return :leave_from(journey.arrival())
   :leave_from(swiss_time.next_occurrence(wanted, journey.arrival()))
+}
+
+// On any page, and whatever the wishes, the way back leaves after the traveler has arrived, and
+// late enough for them to reach its platform.
+pub proof fn way_back_can_be_reached(
+  timetable: Timetable,
+  results: Results,
+  off: Arrival,
+  offered: Journey,
+) {
+  require results.is_sound(timetable), results.page.has(offered), results.query.route.outward == off
+  claim offered.departure() >= off.time and {
+    station = timetable.stations[off.hall.station]
+    hall = offered.legs[0].from.platform.hall
+    wait = offered.departure() - off.time
+    hall.station == off.hall.station
+      and wait >= station.change
+      and (hall == off.hall or wait >= station.change + station.walk)
+  }
 }

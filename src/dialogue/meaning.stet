@@ -14,6 +14,15 @@ spec fn addressed(stage: Stage, request: Request) -> Stage {
   }
 }
 
+// The route of the caller's results, if they have any.
+pub spec fn listed_route(stage: Stage) -> Route? {
+  match stage {
+    :station(_) | :time(_) => none
+    :results(results, _) => results.query.route
+    :which_via(_, behind) => listed_route(behind)
+  }
+}
+
 // `next` is what the caller asked for.
 pub spec fn is_answer(
   timetable: Timetable,
