@@ -84,6 +84,24 @@ test "callers who talk at the same time keep their own wishes" with scenarios {
   })
 }
 
+test "callers who talk at the same time keep their own way back" with scenarios {
+  calls = [
+    ("Bern\nThun", "Thun, Wed 2027-03-03 09:24"),
+    ("Genève\nChur", "Chur, Wed 2027-03-03 13:52"),
+  ]
+  with_server(() => {
+    replies = simulate(only: [], () => tasks.map_index(calls.size, index => {
+      _ = send("caller-{index}", "en\n{calls[index].0}\n3.3.2027 09:00\n1\n")
+      _ = send("caller-{index}", "return 17:00\n")
+      send("caller-{index}", "earlier\n")
+    }))
+
+    for index, (_, arrival) in calls {
+      expect replies[index].contains("210-The way back, after your arrival: {arrival}\r\n")
+    }
+  })
+}
+
 test "a line may arrive in pieces, and bytes that aren't text are just a bad answer"
     with scenarios {
   with_server(() => {

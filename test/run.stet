@@ -11,13 +11,20 @@ fn main() {
     check_longest_lines(port)
 
     // Eight trains a day go to Domodossola, on each of the timetable's 364 days.
-    check_whole_year(port, ["Brig", "Domodossola"], journeys: 8 * 364)
+    check_whole_year(port, ["Brig", "Domodossola", "2026-12-13"], journeys: 8 * 364)
 
     // The one direct train runs on the 170 days of summer.
     check_whole_year(
       port,
-      ["Zermatt", "St. Moritz", "via Chur", "changes 0", "margin 60"],
+      ["Zermatt", "St. Moritz", "via Chur", "changes 0", "margin 60", "2026-12-13"],
       journeys: 170,
+    )
+
+    // The first day's train back has left before the first one arrives.
+    check_whole_year(
+      port,
+      ["Zermatt", "St. Moritz", "via Chur", "changes 0", "2026-12-13", "1", "return"],
+      journeys: 169,
     )
   })
 
@@ -107,6 +114,11 @@ fn check_longest_lines(port: net.Port) {
       code = if is_too_soon { "503" } else { "500" }
       if not caller.say([line])[0].starts_with(code) { panic("a long line wasn't refused") }
     }
+
+    refusal = caller.say(["return" + " 8h".repeat(168)])[0]
+    if not refusal.starts_with(if answer == "1" { "500" } else { "503" }) {
+      panic("a long line wasn't refused")
+    }
   }
 }
 
@@ -114,12 +126,11 @@ fn check_whole_year(port: net.Port, inquiry: [Str], journeys: Int) {
   var caller = Caller(port)
   _ = caller.say(["en"])
   _ = caller.say(inquiry)
-  _ = caller.say(["2026-12-13"])
   for direction in ["later", "earlier"] {
     var seen = Set<Text>(), page = caller.say([""])
     while page[0].starts_with("210") {
       for row in page[1..page.size - 1] {
-        if row.starts_with("210-Wishes") { continue }
+        if row.starts_with("210-Wishes") or row.starts_with("210-The way back") { continue }
         if not seen.add(row["210-1".size..]) { panic("a journey was listed twice") }
       }
 
@@ -158,5 +169,9 @@ fn check_full_server(port: net.Port) {
     for _ in 0..100 {
       if not caller.reply()[0].starts_with("211") { panic("no details") }
     }
+  }
+
+  for edit caller in callers {
+    if not caller.say(["return"])[0].starts_with("210") { panic("no way back") }
   }
 }
