@@ -1,0 +1,35 @@
+// Whole calls in which the traveler names a station.
+import ./caller { Caller }
+
+// Returns the stations that the reply to the last of the lines offers.
+fn choices(edit caller: Caller, lines: Str) -> List<Text> {
+  reply = caller.say(lines)
+  expect reply.status.code == 320
+  reply.lines.filter_map(line => copy try line.cut_text("  ").1)
+}
+
+test "a preposition before a city doesn't pick its airport, or its namesake abroad" {
+  var caller = Caller("fr|Berne")
+  for _ in 0..2 {
+    expect choices(edit caller, "à Genève") == ["Genève", "Genève-Aéroport"]
+  }
+
+  expect caller.offers("1|3.3.2027 9h")[0] == "mer 03.03.2027 09:34 → 11:19"
+  expect choices(edit caller, "new|a Zurigo")
+    == ["Zurich Gare centrale", "Zurich Aéroport", "Zürich Oerlikon"]
+  expect choices(edit caller, "new|en Fribourg") == ["Fribourg-en-Brisgau", "Fribourg"]
+}
+
+test "a city and the word for a station offer all of the city's stations" {
+  var caller = Caller("en|Bern")
+  expect choices(edit caller, "Basel Bahnhof") == ["Basel SBB", "Basel Bad Bf"]
+  expect choices(edit caller, "new|Bern|Luzern|via Bâle gare") == ["Basel SBB", "Basel Bad Bf"]
+
+  asked = caller.say("back")
+  expect asked.status.code == 312 and asked.lines[..asked.lines.size - 1] == ["Bern → Lucerne"]
+}
+
+test "an answer that fits none of the choices is put to the traveler again" {
+  var caller = Caller(each("en|Basel", "en|Bern|Basel", "en|Bern|Luzern|via Basel"))
+  expect choices(edit caller, "Hauptbahnhof") == ["Zurich Main Station"]
+}
