@@ -90,6 +90,15 @@ pub fn Stage.after(self, timetable: Timetable, request: Request, now: Instant) -
     is_reason(timetable, self, request, now, problem)
   }
 
+  // Nobody is sent from, to or through a station that they neither named in full nor were offered.
+  claim if succeeds and station_words(self, request) is some(text) {
+    every station: StationId {
+      if has_taken(result, station) and not has_taken(self, station) {
+        names.is_whole_name(timetable.stations, text, station) or offers(self, station)
+      }
+    }
+  }
+
   // A caller with a pram never loses their limit or their margin without saying so.
   claim if succeeds and request is not :wish(some(:changes(_))) {
     result.wishes().changes == @wishes().changes

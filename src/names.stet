@@ -39,6 +39,10 @@ spec fn is_named(station: Spellings, typed: [Text]) -> Bool {
   any name in station.names { name == typed }
 }
 
+pub spec fn is_whole_name(stations: [Station], text: Str, id: Int) -> Bool {
+  0 <= id < stations.size and is_named(stations.map(spellings)[id], plain_words(text))
+}
+
 spec fn is_abbreviated(station: Spellings, typed: [Text]) -> Bool {
   any name in station.names {
     every beginning in typed {
@@ -47,12 +51,16 @@ spec fn is_abbreviated(station: Spellings, typed: [Text]) -> Bool {
   }
 }
 
-// The words are one of this station's names. Or they're no station's whole name, and each begins a
-// word in one of this station's.
+spec fn has_first_word(station: Spellings, typed: [Text]) -> Bool {
+  any name in station.names { name.size > 0 and typed.has(name[0]) }
+}
+
+// The words are one of this station's names. Or they're no station's whole name, and either each
+// begins a word in one of this station's, or one of them is the first word of one.
 spec fn could_mean(known: [Spellings], typed: [Text], id: Int) -> Bool {
   if typed.size == 0 or not 0 <= id < known.size { return false }
   if any station in known { is_named(station, typed) } { return is_named(known[id], typed) }
-  is_abbreviated(known[id], typed)
+  is_abbreviated(known[id], typed) or has_first_word(known[id], typed)
 }
 
 spec fn means_only(known: [Spellings], typed: [Text], id: Int) -> Bool {

@@ -23,6 +23,29 @@ pub spec fn listed_route(stage: Stage) -> Route? {
   }
 }
 
+// What the caller typed, if the request is for an origin, a destination or a via.
+pub spec fn station_words(stage: Stage, request: Request) -> Str? {
+  match (stage, request) {
+    (:station(_) | :which_via(..), :answer(text)) | (_, :wish(some(:via(some(text))))) => text
+    else => none
+  }
+}
+
+// The station is the inquiry's origin, destination or via.
+pub spec fn has_taken(stage: Stage, station: StationId) -> Bool {
+  if stage is :station(question) { return question.origin == station }
+  stage.route() is some(route)
+    and (route.origin == station or route.destination == station or route.wishes.via == station)
+}
+
+// The screen asks which station was meant, and this is one of the choices.
+pub spec fn offers(stage: Stage, station: StationId) -> Bool {
+  match stage {
+    :station(StationQuestion { choices, .. }) | :which_via(choices, _) => choices.has(station)
+    :time(_) | :results(..) => false
+  }
+}
+
 // `next` is what the caller asked for.
 pub spec fn is_answer(
   timetable: Timetable,
