@@ -9,7 +9,7 @@
 2. I'm only offered trains that run. One that runs past midnight follows the calendar of the day it started.
 3. Paging later and then earlier never skips a journey, and never lists one on two pages.
 4. Changing the language keeps my results and my place in them.
-5. The server never guesses between stations: if a name could mean several, it asks me.
+5. The server never guesses between stations: if a name could mean several, it asks me. A station is taken only if I typed its whole name, or picked it from those that I was offered.
 6. I'm never told that there's no connection when one meets my wishes, or sent on a journey that's beaten by another that meets them.
 7. The first page of a search by arrival never shows an arrival later than the day and time that I asked for.
 8. If I came by no train, a new plan hides no journey that a search from my arrival, with the same wishes, would list after the missed train.
@@ -23,7 +23,7 @@
 - A page has four journeys, numbered from 1, or fewer at either end of the list. Of journeys with the same times, it shows one with the fewest changes.
 - "Earlier" and "later" each turn a page, so "earlier" goes back to the page that "later" left.
 - Of the journeys that meet the wishes, the results have those that no other beats by leaving no earlier and arriving no later. So a slower one is left out even if it has fewer changes.
-- A whole name wins over a longer one, so "Genf" is Genève and not its airport. A misspelled name is always put to the caller, even if only one station is close. It may have one slip for every four letters, and two at most.
+- A whole name wins over a longer one, so "Genf" is Genève and not its airport. A suggestion for a misspelling may have one slip for every four letters, and two at most.
 - Text with fewer than three letters in all never picks a station. Those that it fits are offered, even if there's only one. Letters count as names are compared, so "ue" is one, and spaces, punctuation and digits don't count. A keyword comes before a name, so "Neu" starts again.
 - Spaces and punctuation separate a name's words. A symbol, a "?" or a byte that isn't UTF-8 counts as a slip, since it may be a garbled letter.
 - "Now" is the current minute, so a train that leaves in that minute is still offered.

@@ -94,7 +94,8 @@ pub fn Stage.after(self, timetable: Timetable, request: Request, now: Instant) -
   claim if succeeds and station_words(self, request) is some(text) {
     every station: StationId {
       if has_taken(result, station) and not has_taken(self, station) {
-        names.is_whole_name(timetable.stations, text, station) or offers(self, station)
+        names.is_whole_name(timetable.stations, text, station)
+          or (request is :answer(_) and offers(self, station))
       }
     }
   }

@@ -70,11 +70,11 @@ spec fn means_only(known: [Spellings], typed: [Text], id: Int) -> Bool {
 }
 
 spec fn is_clear(known: [Spellings], typed: [Text], id: Int) -> Bool {
-  letter_count(typed) >= 3 and means_only(known, typed, id)
+  letter_count(typed) >= 3 and means_only(known, typed, id) and is_named(known[id], typed)
 }
 
-// A station is taken without asking just when the words have three letters or more, and could mean
-// no other. Otherwise, the traveler is offered each station that they could mean.
+// A station is taken without asking just when the words have three letters or more, and are its
+// whole name and no other's. Otherwise, the traveler is offered each station that they could mean.
 spec fn never_guesses(known: [Spellings], typed: [Text], lookup: Lookup) -> Bool {
   match lookup {
     :found(id) => is_clear(known, typed, id)
@@ -91,53 +91,51 @@ pub fn look_up(stations: [Station], text: Str) -> Lookup {
   look_up_words(stations.map(spellings), plain_words(text))
 }
 
-// A whole name comes before the beginnings of a name's words, and those come before a misspelling.
+// A whole name comes before part of one, and that comes before a misspelling.
 fn look_up_words(known: [Spellings], typed: [Text]) -> Lookup {
   claim never_guesses(known, typed, result)
 
   if typed.is_empty() { return :unknown }
 
-  var matches = stations_where(known, name => name == typed)
-  prove matches.size == 0 or is_named(known[matches[0]], typed)
-  if matches.is_empty() {
-    matches = stations_where(known, name => abbreviates(typed, name))
-  }
-
-  // From here on, `matches` has just the stations that the words could mean.
-  prove every id in 0..known.size { matches.has(id) == could_mean(known, typed, id) }
-
   // A word as short as "sì" may not be meant as a station at all.
-  if matches is [only] and letter_count(typed) >= 3 { return :found(only) }
-  prove if matches.size > 1 {
-    matches[0] != matches[1]
-      and could_mean(known, typed, matches[0])
-      and could_mean(known, typed, matches[1])
+  is_long_enough = letter_count(typed) >= 3
+
+  named = stations_where(known, name => name == typed)
+  if named is [only] and is_long_enough { return :found(only) }
+  prove if named.size > 1 {
+    named[0] != named[1]
+      and could_mean(known, typed, named[0])
+      and could_mean(known, typed, named[1])
   }
 
-  if matches.is_empty() {
-    matches = stations_where(known, name => misspells(typed, name))
-  }
+  if not named.is_empty() { return :unsure(named) }
 
-  if matches.is_empty() { :unknown } else { :unsure(matches) }
+  fitting = stations_where(known, name => fits(typed, name))
+  if not fitting.is_empty() { return :unsure(fitting) }
+
+  close = stations_where(known, name => misspells(typed, name))
+  if close.is_empty() { :unknown } else { :unsure(close) }
 }
 
-fn stations_where(known: [Spellings], fits: fn([Text]) -> Bool) -> List<StationId> {
+fn stations_where(known: [Spellings], matches: fn([Text]) -> Bool) -> List<StationId> {
   claim every id in result { id < known.size }
   claim every i in 1..result.size { result[i - 1] < result[i] }
   claim every id in 0..known.size {
-    result.has(id) == any name in known[id].names { fits(name) }
+    result.has(id) == any name in known[id].names { matches(name) }
   }
 
   var ids = List<StationId>()
   for id, station in known {
-    if station.names.any(name => fits(name)) { ids.push(id) }
+    if station.names.any(name => matches(name)) { ids.push(id) }
   }
 
   ids
 }
 
-fn abbreviates(typed: [Text], name: [Text]) -> Bool {
+// A name's first word is usually the town, which counts whatever is said around it.
+fn fits(typed: [Text], name: [Text]) -> Bool {
   typed.all(beginning => name.any(word => word.starts_with(beginning)))
+    or (name.first() is some(town) and typed.has(town))
 }
 
 // Compares with each leading part of the name, so that "Zurik" suggests "Zürich Flughafen". There

@@ -14,7 +14,7 @@ test "a name is understood in any language, however it's typed" {
     expect outcome(stations, text) == "Genève"
   }
 
-  for text in ["Zuerich Flughafen", "zurigo aeroporto", "zür flug", "Airport Zurich"] {
+  for text in ["Zuerich Flughafen", "zurigo aeroporto"] {
     expect outcome(stations, text) == "Zürich Flughafen"
   }
 
@@ -28,6 +28,22 @@ test "a name that fits several stations is put to the traveler" {
   expect outcome(stations, "Zurigo") == "Zürich HB? Zürich Flughafen? Zürich Oerlikon?"
   expect outcome(stations, "Bâle") == "Basel SBB? Basel Bad Bf?"
   expect outcome(stations, "Freiburg") == "Freiburg (Breisgau)? Fribourg/Freiburg?"
+}
+
+test "part of a name is put to the traveler, with every station that it fits" {
+  (text, offered) = each(
+    ("sio", "Sion?"),
+    ("zür flug", "Zürich Flughafen?"),
+    ("Z. HB", "Zürich HB?"),
+    ("Son", "St. Gallen?"),
+    ("Bahnhof", "Basel Bad Bf?"),
+    ("Luzern Bahnhof", "Luzern?"),
+    ("Gare de Lausanne", "Lausanne?"),
+    ("Airport Zurich", "Zürich HB? Zürich Flughafen? Zürich Oerlikon?"),
+    ("Thun oder Bern", "Bern? Thun?"),
+    ("Luz Bahnhof", "unknown"),
+  )
+  expect outcome(plan.swiss().stations, text) == offered
 }
 
 test "one or two letters never pick a station, however they're spaced or spelled" {
@@ -46,13 +62,13 @@ test "one or two letters offer the stations that they fit, even as a whole name"
   expect outcome(stations, "Au") == "Au?"
   expect outcome(stations, "A") == "Au? Aarau?"
   expect outcome(stations, each("Oer", "Ör")) == "Oerlikon?"
-  expect outcome(stations, "Oerl") == "Oerlikon"
+  expect outcome(stations, "Oerl") == "Oerlikon?"
   expect outcome(stations, "te 2") == "Terminal 2?"
   expect outcome(stations, "ja") == "unknown"
 }
 
 test "the letters of all the words count together" {
-  expect outcome(plan.swiss().stations, "Z. HB") == "Zürich HB"
+  expect outcome([Station { name: "Au ZH", change: 0 }], "au zh") == "Au ZH"
 }
 
 test "a misspelling is only ever a suggestion" {

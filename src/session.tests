@@ -39,7 +39,7 @@ test "it takes three letters to pick a station, and a keyword comes first" {
   (answer, beginning) = each(
     ("HB", "320-1  Zürich HB\r\n320 "),
     ("s g", "320-1  St. Gallen\r\n320 "),
-    ("sio", "311-Sitten → …"),
+    ("sio", "320-1  Sitten\r\n320 "),
     ("Zug", "311-Zug → …"),
     ("x", "500-"),
     ("Neu", "310 "),

@@ -33,3 +33,13 @@ test "an answer that fits none of the choices is put to the traveler again" {
   var caller = Caller(each("en|Basel", "en|Bern|Basel", "en|Bern|Luzern|via Basel"))
   expect choices(edit caller, "Hauptbahnhof") == ["Zurich Main Station"]
 }
+
+test "only a whole name that no other station has is taken without asking" {
+  var caller = Caller("en")
+  for name in ["Genf", "Zug", "st gallen", "Genève-Cornavin"] {
+    expect caller.say("new|{name}").status.code == 311
+  }
+
+  expect choices(edit caller, "new|Freiburg").size == 2
+  expect caller.say("new|Xyzzy").status.code == 500
+}

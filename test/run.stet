@@ -160,7 +160,8 @@ fn check_full_server(port: net.Port) {
 
   // A via at the far end of the country makes for the largest search and the longest details.
   for edit caller in callers {
-    if not caller.say(["margin 60", "via Breisgau"])[0].starts_with("210") { panic("no results") }
+    reply = caller.say(["margin 60", "via Freiburg im Breisgau"])
+    if not reply[0].starts_with("210") { panic("no results") }
   }
 
   // Lines that are sent ahead take the most memory, since their replies are held back.

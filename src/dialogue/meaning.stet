@@ -33,9 +33,9 @@ pub spec fn station_words(stage: Stage, request: Request) -> Str? {
 
 // The station is the inquiry's origin, destination or via.
 pub spec fn has_taken(stage: Stage, station: StationId) -> Bool {
+  if stage.wishes().via == station { return true }
   if stage is :station(question) { return question.origin == station }
-  stage.route() is some(route)
-    and (route.origin == station or route.destination == station or route.wishes.via == station)
+  stage.route() is some(route) and (route.origin == station or route.destination == station)
 }
 
 // The screen asks which station was meant, and this is one of the choices.
