@@ -187,7 +187,7 @@ fn station_meant(timetable: Timetable, choices: [StationId], text: Str) -> names
     return :found(choices[index_of(number, choices.size)])
   }
 
-  names.look_up(timetable.stations, text)
+  names.look_up(timetable.stations, text, choices)
 }
 
 fn StationQuestion.answered(self, timetable: Timetable, text: Str) -> Stage {

@@ -63,37 +63,47 @@ spec fn could_mean(known: [Spellings], typed: [Text], id: Int) -> Bool {
   is_abbreviated(known[id], typed) or has_first_word(known[id], typed)
 }
 
-spec fn means_only(known: [Spellings], typed: [Text], id: Int) -> Bool {
-  could_mean(known, typed, id) and every other in 0..known.size {
-    if could_mean(known, typed, other) { other == id }
-  }
+// Part of a name only counts for a station that the traveler was just offered.
+spec fn could_pick(known: [Spellings], offered: [StationId], typed: [Text], id: Size) -> Bool {
+  could_mean(known, typed, id) and (is_named(known[id], typed) or offered.has(id))
 }
 
-spec fn is_clear(known: [Spellings], typed: [Text], id: Int) -> Bool {
-  letter_count(typed) >= 3 and means_only(known, typed, id) and is_named(known[id], typed)
+spec fn is_clear(known: [Spellings], offered: [StationId], typed: [Text], id: Size) -> Bool {
+  letter_count(typed) >= 3
+    and could_pick(known, offered, typed, id)
+    and every other in 0..known.size {
+      if could_pick(known, offered, typed, other) { other == id }
+    }
 }
 
-// A station is taken without asking just when the words have three letters or more, and are its
-// whole name and no other's. Otherwise, the traveler is offered each station that they could mean.
-spec fn never_guesses(known: [Spellings], typed: [Text], lookup: Lookup) -> Bool {
+// A station is taken just when the words have three letters or more, and could pick no other.
+// Otherwise, the traveler is offered each station that they could mean.
+spec fn never_guesses(
+  known: [Spellings],
+  offered: [StationId],
+  typed: [Text],
+  lookup: Lookup,
+) -> Bool {
   match lookup {
-    :found(id) => is_clear(known, typed, id)
+    :found(id) => is_clear(known, offered, typed, id)
     :unsure(choices) => choices.size > 0 and every id in 0..known.size {
-      not is_clear(known, typed, id) and (if could_mean(known, typed, id) { choices.has(id) })
+      not is_clear(known, offered, typed, id)
+        and (if could_mean(known, typed, id) { choices.has(id) })
     }
     :unknown => every id in 0..known.size { not could_mean(known, typed, id) }
   }
 }
 
-pub fn look_up(stations: [Station], text: Str) -> Lookup {
-  claim never_guesses(stations.map(spellings), plain_words(text), result)
+// `offered` has the choices, if `text` answers the question which station was meant.
+pub fn look_up(stations: [Station], text: Str, offered: [StationId] = []) -> Lookup {
+  claim never_guesses(stations.map(spellings), offered, plain_words(text), result)
 
-  look_up_words(stations.map(spellings), plain_words(text))
+  look_up_words(stations.map(spellings), plain_words(text), offered)
 }
 
 // A whole name comes before part of one, and that comes before a misspelling.
-fn look_up_words(known: [Spellings], typed: [Text]) -> Lookup {
-  claim never_guesses(known, typed, result)
+fn look_up_words(known: [Spellings], typed: [Text], offered: [StationId]) -> Lookup {
+  claim never_guesses(known, offered, typed, result)
 
   if typed.is_empty() { return :unknown }
 
@@ -104,13 +114,22 @@ fn look_up_words(known: [Spellings], typed: [Text]) -> Lookup {
   if named is [only] and is_long_enough { return :found(only) }
   prove if named.size > 1 {
     named[0] != named[1]
-      and could_mean(known, typed, named[0])
-      and could_mean(known, typed, named[1])
+      and could_pick(known, offered, typed, named[0])
+      and could_pick(known, offered, typed, named[1])
   }
 
   if not named.is_empty() { return :unsure(named) }
 
   fitting = stations_where(known, name => fits(typed, name))
+  picked = fitting.filter(id => offered.has(id))
+  prove every id in 0..known.size { picked.has(id) == could_pick(known, offered, typed, id) }
+  if picked is [only] and is_long_enough { return :found(only) }
+  prove if picked.size > 1 {
+    picked[0] != picked[1]
+      and could_pick(known, offered, typed, picked[0])
+      and could_pick(known, offered, typed, picked[1])
+  }
+
   if not fitting.is_empty() { return :unsure(fitting) }
 
   close = stations_where(known, name => misspells(typed, name))

@@ -50,9 +50,11 @@ test "one or two letters never pick a station, however they're spaced or spelled
   known = plan.swiss().stations.map(spellings)
   letters = "a b c d e f g h i j k l m n o p q r s t u v w x y z ae oe ue È i\u{300}".words().list()
   between = each("", " ", ". - ")
+  offered: List<StationId> = each([], [0], List.filled_by(known.size, id => id))
   for first in letters {
     for second in letters + [""] {
-      expect look_up_words(known, plain_words("{first}{between}{second}!")) is not :found(_)
+      expect look_up_words(known, plain_words("{first}{between}{second}!"), offered)
+        is not :found(_)
     }
   }
 }
@@ -69,6 +71,7 @@ test "one or two letters offer the stations that they fit, even as a whole name"
 
 test "the letters of all the words count together" {
   expect outcome([Station { name: "Au ZH", change: 0 }], "au zh") == "Au ZH"
+  expect look_up([Station { name: "Zürich HB", change: 0 }], "Z. HB", offered: [0]) == :found(0)
 }
 
 test "a misspelling is only ever a suggestion" {

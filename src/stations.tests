@@ -23,6 +23,9 @@ test "a preposition before a city doesn't pick its airport, or its namesake abro
 test "a city and the word for a station offer all of the city's stations" {
   var caller = Caller("en|Bern")
   expect choices(edit caller, "Basel Bahnhof") == ["Basel SBB", "Basel Bad Bf"]
+  expect caller.say("SBB").lines[0] == "Bern → Basel SBB"
+  expect caller.offers("3.3.2027 09:00")[0] == "Wed 2027-03-03 09:05 → 10:01"
+  expect caller.say("").lines[1].contains("direct")
   expect choices(edit caller, "new|Bern|Luzern|via Bâle gare") == ["Basel SBB", "Basel Bad Bf"]
 
   asked = caller.say("back")
@@ -42,4 +45,39 @@ test "only a whole name that no other station has is taken without asking" {
 
   expect choices(edit caller, "new|Freiburg").size == 2
   expect caller.say("new|Xyzzy").status.code == 500
+}
+
+test "an answer takes the one choice that it fits, or any station by its whole name" {
+  (lines, taken) = each(
+    ("Zurich|airport", "Zurich Airport"),
+    ("Zurich|Thun", "Thun"),
+    ("Basel|Bahnhof", "Basel Bad Bf"),
+    ("Lugno|lug", "Lugano"),
+    ("Genève aéro|Genève", "Geneva"),
+  )
+  var caller = Caller("en")
+  expect caller.say(lines).lines[0] == "{taken} → …"
+  expect caller.say("new|Bern|{lines}").lines[0] == "Bern → {taken}"
+  expect caller.say("new|Bern|Chur|via {lines}").lines[1] == "Wishes: via {taken}"
+}
+
+test "any other answer is looked up afresh" {
+  (lines, offered) = each(
+    ("Zurich|HB", "Zurich Main Station"),
+    ("Lugno", "Lugano"),
+    ("Lugno|Lugno", "Lugano"),
+    ("Zurich|Bahnhof", "Basel Bad Bf"),
+    ("Basel|airport", "Geneva Airport, Zurich Airport"),
+    ("Breisgau|Freiburg", "Freiburg (Breisgau), Fribourg/Freiburg"),
+    ("airport|aéro", "Geneva Airport, Zurich Airport"),
+  )
+  var caller = Caller("en")
+  before = each("", "Bern|", "Bern|Chur|via ")
+  expect choices(edit caller, "{before}{lines}").join(", ") == offered
+}
+
+test "choices count only while their question is open" {
+  var caller = Caller("en")
+  lines = each("Basel|back|SBB", "Basel|2|SBB", "Bern|Chur|via Basel|via SBB")
+  expect choices(edit caller, lines) == ["Basel SBB"]
 }

@@ -125,13 +125,13 @@ spec fn asks_time(stage: Stage, origin: StationId, destination: StationId, wishe
     and route.wishes == wishes
 }
 
-// The caller gave the number of one of the choices, or a name that could mean no other station.
+// The caller gave the number of one of the choices, or words that pick one station.
 spec fn picked_station(timetable: Timetable, choices: [StationId], text: Str) -> StationId? {
   if choices.size > 0 and text.to_int() is some(number) {
     return if 1 <= number <= choices.size { choices[number - 1] } else { none }
   }
 
-  if names.look_up(timetable.stations, text) is :found(station) { station } else { none }
+  if names.look_up(timetable.stations, text, choices) is :found(station) { station } else { none }
 }
 
 spec fn answers_station(
@@ -148,7 +148,7 @@ spec fn answers_station(
     (_, none) => next is :station(again)
       and again.origin == question.origin
       and again.wishes == question.wishes
-      and names.look_up(timetable.stations, text) == :unsure(again.choices)
+      and names.look_up(timetable.stations, text, question.choices) == :unsure(again.choices)
   }
 }
 
@@ -193,7 +193,7 @@ spec fn answers_via(
 
   next is :which_via(again, behind)
     and behind == stage
-    and names.look_up(timetable.stations, text) == :unsure(again)
+    and names.look_up(timetable.stations, text, choices) == :unsure(again)
 }
 
 // The server asks when again, or repeats the search with nothing changed but the wishes.
@@ -329,7 +329,7 @@ spec fn means_no_station(
     return refuses_number(number, choices.size, problem)
   }
 
-  problem == :unknown_station and names.look_up(timetable.stations, text) is :unknown
+  problem == :unknown_station and names.look_up(timetable.stations, text, choices) is :unknown
 }
 
 spec fn refuses_time(
