@@ -187,3 +187,32 @@ test "return drops the question which train was missed, or which via was meant" 
   expect asked.say(line) == plain.say(line) and asked.session == plain.session
   expect plain.say("").status == :list
 }
+
+test "turning around keeps a margin that was stated before return" {
+  var caller = Caller("en|Bern|Thun|margin 20|3.3.2027 09:00|1")
+  expect departures(edit caller, each("return", "return 12:00|earlier"))
+    == ["Wed 10:06", "Wed 10:36", "Wed 11:06", "Wed 11:36"]
+  expect caller.say("earlier").status.code == 450
+}
+
+test "turning around keeps a margin that is stated after return, to the minute" {
+  var caller = Caller("en|Bern|Thun|margin 20|3.3.2027 09:00|1|return")
+  expect departures(edit caller, "margin 9")[0] == "Wed 09:36"
+  expect departures(edit caller, "margin 10")[0] == "Wed 10:06"
+}
+
+test "after a miss on the way back, the margin counts from the outward arrival" {
+  var caller = Caller("{to_thun}|return")
+  expect caller.say("1").lines[2].contains("dep.  09:36")
+  expect departures(edit caller, "missed")[0] == "Wed 10:06"
+  expect departures(edit caller, "margin 39")[0] == "Wed 10:06"
+  expect departures(edit caller, "margin 40")[0] == "Wed 10:36"
+}
+
+test "turning around takes the margin, but isn't a change for the limit" {
+  var caller = Caller("en|Bern|Zürich HB|changes 0")
+  expect caller.offers("3.3.2027 09:00")[0].ends_with("→ 10:27")
+  expect departures(edit caller, "1|return")[0] == "Wed 11:33"
+  expect departures(edit caller, "margin 59")[0] == "Wed 11:33"
+  expect departures(edit caller, "margin 60")[0] == "Wed 12:33"
+}
