@@ -135,7 +135,8 @@ pub fn Railway.journeys(
       continue
     }
 
-    if start.outward is some((hall, arrival)) and not @connects(hall, arrival, first, 0) {
+    if start.outward is some((hall, arrival))
+        and not @connects(hall, arrival, first, wishes.margin) {
       continue
     }
 

@@ -52,7 +52,8 @@ pub fn anchor_after(journey: Journey, clock: ClockTime?) -> Anchor {
 }
 
 // On any page, and whatever the wishes, the way back leaves after the traveler has arrived, and
-// late enough for them to reach its platform.
+// late enough for them to reach its platform with their margin to spare. A new plan keeps `outward`
+// if its first train was missed, so that holds after any run of such misses too.
 pub proof fn way_back_can_be_reached(
   timetable: Timetable,
   results: Results,
@@ -63,7 +64,7 @@ pub proof fn way_back_can_be_reached(
   claim offered.departure() >= off.time and {
     station = timetable.stations[off.hall.station]
     hall = offered.legs[0].from.platform.hall
-    wait = offered.departure() - off.time
+    wait = offered.departure() - off.time - results.query.route.wishes.margin
     hall.station == off.hall.station
       and wait >= station.change
       and (hall == off.hall or wait >= station.change + station.walk)
