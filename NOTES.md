@@ -1,11 +1,10 @@
 # Notes
 
 ## Open questions about the spec
-- Should the way back offer a train that leaves too soon after the arrival to be reached? The ticket lists journeys "from when the open journey arrives", but rule 1 gives the traveler the station's transfer time whenever they get off one train and board another. For now rule 1 wins, so one who gets to Zürich HB at 10:27 isn't offered the 10:33 back to Bern. The margin isn't added.
-- What should `return` do if the search began at its own destination, as a round trip, and its via has since been dropped? For now it gets 500, as any search from a station to itself does.
+None.
 
 ## Rules that must always hold
-1. Whenever I get off one train and board another, I have the time that the station requires between those two platforms, also after one miss or several in a row.
+1. Whenever I get off one train and board another, I have the time that the station requires between those two platforms, and my margin. That holds also when I turn around, on any page and after any run of misses.
 2. I'm only offered trains that run. One that runs past midnight follows the calendar of the day it started.
 3. Paging later and then earlier never skips a journey, and never lists one on two pages.
 4. Changing the language keeps my results and my place in them.
@@ -46,6 +45,7 @@
 - The 450 for `earlier` or `later` also names the wishes in force.
 - `return` goes back to where the search began, however many trains were missed since. A time that is given after `back` begins a new search, from the station that is then shown.
 - `return` keeps the wishes in force, except for a via that is now the destination. A via that a new plan dropped doesn't come back.
-- Turning around isn't a change for the limit, the margin or `missed`. A traveler who misses the way back's first train counts as having come by no train, but keeps the transfer time from their outward journey's arrival. A new plan's pages name its own arrival, and not the way back.
+- `return` gets 500 if the search began as a round trip and has since lost its via, as any search from a station to itself does.
+- A traveler who misses the way back's first train counts as having come by no train, apart from the time to turn around. A new plan's pages name its own arrival, and not the way back.
 - `return` while the server asks which train was missed drops that question and any time given for it, unless it's refused.
 - When the clocks change, a train under way keeps its running times. In the skipped hour, a search's arrival deadline means by 01:59, while a train's start, a departure time or the time in `missed` or `return` moves an hour later. In the repeated hour, a time means the first. The time in `missed` means the second, if the first is before the traveler was due, and so does the time in `return`, if the first is before their arrival. Times in that hour are shown with CEST or CET.

@@ -90,15 +90,19 @@ pub data Route {
 // Where the search began, before any train was missed.
 pub fn Route.first_origin(self) -> StationId { @began_at else @origin }
 
-// If a train brings the traveler to the origin, boarding there is a change too.
+// Where and when the traveler gets off a train at the origin, if one brings them there. That's the
+// late train in a new plan, or the outward journey's last on the way back.
 pub fn Route.alighting(self) -> Arrival? {
-  late = try @after
-  Arrival { hall: try late.hall, time: late.time }
+  if @after is some(late) and late.hall is some(hall) {
+    Arrival { hall, time: late.time }
+  } else {
+    @outward
+  }
 }
 
 // A traveler who is at the route's origin from `start` on can make this journey, wherever it ends.
-// Its changes are as few and as long as they wish. Turning around for the way back takes the
-// station's transfer time, but no margin.
+// Its changes are as few and as long as they wish. Boarding its first train from another takes as
+// long as a change, but doesn't count for the limit.
 pub spec fn sets_out(timetable: Timetable, route: Route, start: Int, journey: Journey) -> Bool {
   is_possible(timetable, journey, route.wishes.margin)
     and (if route.wishes.changes is some(limit) { journey.legs.size - 1 <= limit })
@@ -108,7 +112,6 @@ pub spec fn sets_out(timetable: Timetable, route: Route, start: Int, journey: Jo
     and (if route.alighting() is some(off) {
       allows_change(timetable, off, journey.legs[0], route.wishes.margin)
     })
-    and (if route.outward is some(off) { allows_change(timetable, off, journey.legs[0], 0) })
 }
 
 // These rides take the traveler to the via or through it, if there is one.

@@ -161,10 +161,6 @@ fn Reached.extend(
 
 fn position_at_origin(route: Route, start: Int) -> Position {
   there = if route.after is some(late) { max(start, late.time) } else { start }
-  if route.outward is some(off) {
-    return Position { station: route.origin, start: there, after: off, margin: 0 }
-  }
-
   Position {
     station: route.origin,
     start: there,

@@ -119,18 +119,24 @@ test "a round trip has a way back only while it has its via" {
 
 test "no wish brings back a journey that leaves before the arrival" {
   var caller = Caller("{to_chur}|return")
-  _ = caller.say(each("margin 60", "changes 1", "via Basel|1", "2|via Luzern|via off"))
-  expect departures(edit caller, "")[0] == "Wed 14:08"
+  (lines, first) = each(
+    ("margin 60", "Wed 15:08"),
+    ("margin 60|margin off", "Wed 14:08"),
+    ("changes 1", "Wed 14:08"),
+    ("via Basel|1", "Wed 14:08"),
+    ("2|via Luzern|via off", "Wed 14:08"),
+  )
+  expect departures(edit caller, lines)[0] == first
   expect caller.say("earlier").status.code == 450
 }
 
-test "turning around takes the station's transfer time, but no margin" {
+test "turning around takes the station's transfer time" {
   // The train gets in at 10:27, which is a minute too late for the 10:33.
   var caller = Caller("en|Bern|Zürich HB|3.3.2027 09:00|1")
   expect departures(edit caller, each("return", "return 10:30"))[0] == "Wed 11:33"
   expect caller.say("earlier").status.code == 450
   expect departures(edit caller, "new|Bern|Thun|margin 60|3.3.2027 09:00|1|return")[0]
-    == "Wed 09:36"
+    == "Wed 10:36"
 }
 
 test "a time counts from the day of the arrival, and not of the departure" {
