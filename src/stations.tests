@@ -81,3 +81,22 @@ test "choices count only while their question is open" {
   lines = each("Basel|back|SBB", "Basel|2|SBB", "Bern|Chur|via Basel|via SBB")
   expect choices(edit caller, lines) == ["Basel SBB"]
 }
+
+test "a slip in Ouest doesn't take Interlaken Ost" {
+  var caller = Caller("fr|Berne")
+  expect choices(edit caller, "Interlaken Oest") == ["Interlaken Est", "Interlaken Ouest"]
+
+  question = caller.say("")
+  expect caller.say("Oest").status.code == 500 and caller.say("") == question
+  expect caller.say("Ouest").lines[0] == "Berne → Interlaken Ouest"
+  expect caller.offers("3.3.2027 9h")[0] == "mer 03.03.2027 09:34 → 10:23"
+}
+
+test "ae, oe and ue stand for an umlaut only where the name has one" {
+  var caller = Caller("fr")
+  for name in ["zuerich hb", "Zurich Oerlikon", "Geneve aeroport", "Brigue"] {
+    expect caller.say("new|{name}").status.code == 311
+  }
+
+  expect choices(edit caller, "new|Luezern") == ["Lucerne"]
+}
