@@ -133,6 +133,30 @@ test "a name with a damaged letter is never taken without asking" {
   }
 }
 
+// The station's names in lower case, with their umlauts bare and spelled out.
+fn right_spellings(station: Station) -> Set<Text> {
+  written =
+    Language.all.map(language => station.name_in(language)) + station.aliases + [station.name]
+  spelled_out = written.map(name => name.replace("ä", "ae").replace("ö", "oe").replace("ü", "ue"))
+  Set.of((written + spelled_out).map(name => text_search.fold(name)))
+}
+
+fn letters_of(text: Str) -> List<Char> { text.char_list().filter(unicode.is_letter) }
+
+test "with a letter dropped or a vowel added, a name is taken only if it spells a whole one" {
+  stations = plan.swiss().stations
+  (dropped, added) = each((1, ""), (0, "a"), (0, "e"), (0, "i"), (0, "o"), (0, "u"))
+  for station in stations {
+    for name in right_spellings(station) {
+      for at in 0..=name.size - dropped {
+        typed = "{name[..at]}{added}{name[at + dropped..]}"
+        :found(id) = look_up(stations, typed) else continue
+        expect right_spellings(stations[id]).keys().map(letters_of).has(letters_of(typed))
+      }
+    }
+  }
+}
+
 test "digits and accents don't make one name pass for another" {
   stations =
     ["Terminal 1", "Terminal 2", "Brüg", "Brug", "Brueg"].map(name => Station { name, change: 0 })
