@@ -1,7 +1,7 @@
 # Notes
 
 ## Open questions about the spec
-None.
+- Should `ue` stand for an umlaut that only another of the station's names has? The ticket allows it "only where the station's name has one". For now each name counts by itself, so `Zuerich Flughafen` is taken, and `Zuerich Airport` offers the three Zürich stations, since the English name is Zurich Airport.
 
 ## Rules that must always hold
 1. Whenever I get off one train and board another, I have the time that the station requires between those two platforms, and my margin. That holds also when I turn around, on any page and after any run of misses.
@@ -23,7 +23,7 @@ None.
 - "Earlier" and "later" each turn a page, so "earlier" goes back to the page that "later" left.
 - Of the journeys that meet the wishes, the results have those that no other beats by leaving no earlier and arriving no later. So a slower one is left out even if it has fewer changes.
 - A whole name wins over a longer one, so "Genf" is Genève and not its airport. A suggestion for a misspelling may have one slip for every four letters, and two at most.
-- Text with fewer than three letters in all never picks a station. Those that it fits are offered, even if there's only one. Letters count as names are compared, so "ue" is one, and spaces, punctuation and digits don't count. A keyword comes before a name, so "Neu" starts again.
+- Text with fewer than three letters in all never picks a station. Those that it fits are offered, even if there's only one. Every "ae", "oe" and "ue" counts as one letter, also for a misspelling, and spaces, punctuation and digits don't count. A keyword comes before a name, so "Neu" starts again.
 - Spaces and punctuation separate a name's words. A symbol, a "?" or a byte that isn't UTF-8 counts as a slip, since it may be a garbled letter.
 - "Now" is the current minute, so a train that leaves in that minute is still offered.
 - A date alone means from 00:00, or from now if it's today, or by 23:59 for an arrival.

@@ -14,25 +14,46 @@ fn separates_words(c: Char) -> Bool {
   c.is_space() or (is_punctuation and c != '?')
 }
 
-// Splits text into words without case, accents or punctuation. "Zuerich" is how people write
-// "Zürich" without an umlaut, so both become "zurich".
+// Splits text into words without case, accents or punctuation.
 pub fn plain_words(text: Str) -> List<Text> {
-  folded = text_search.fold(text).replace("ae", "a").replace("oe", "o").replace("ue", "u")
-  unicode.split_where(folded, separates_words)
+  unicode.split_where(text_search.fold(text), separates_words)
     .filter(word => not word.is_empty())
     .map(word => copy word)
 }
 
-fn letter_count(words: [Text]) -> Int { words.join("").char_list().count(unicode.is_letter) }
+// Runs the words together, with every "ae", "oe" and "ue" as one letter. That's only for counting
+// letters and slips, since it makes "Oest" the same as "Ost".
+fn run_together(words: [Text]) -> List<Char> {
+  words
+    .map(word => word.replace("ae", "a").replace("oe", "o").replace("ue", "u"))
+    .join("")
+    .char_list()
+}
 
-// All of one station's names, each as its plain words.
+fn letter_count(words: [Text]) -> Int { run_together(words).count(unicode.is_letter) }
+
+// "Zuerich" is how people write "Zürich" without an umlaut. So this returns the name with and
+// without an "e" after each of its umlauts.
+fn ways_to_write(name: Str) -> List<Text> {
+  composed = unicode.nfc(name)
+  var ways: List<Text> = [composed]
+  for (at, letter) in unicode.char_indices(composed).list().reversed() {
+    if letter is 'ä' | 'ö' | 'ü' | 'Ä' | 'Ö' | 'Ü' {
+      end = at + letter.utf8_size()
+      ways += ways.map(way => "{way[..end]}e{way[end..]}")
+    }
+  }
+
+  ways
+}
+
+// All the ways to write one station's names, each as its plain words.
 data Spellings { names: List<List<Text>> }
 
 fn spellings(station: Station) -> Spellings {
   translated = Language.all.map(language => station.name_in(language))
-  Spellings {
-    names: (translated + station.aliases + [station.name]).map(name => plain_words(name)),
-  }
+  written = (translated + station.aliases + [station.name]).flat_map(name => ways_to_write(name))
+  Spellings { names: written.map(name => plain_words(name)) }
 }
 
 spec fn is_named(station: Spellings, typed: [Text]) -> Bool {
@@ -132,7 +153,8 @@ fn look_up_words(known: [Spellings], typed: [Text], offered: [StationId]) -> Loo
 
   if not fitting.is_empty() { return :unsure(fitting) }
 
-  close = stations_where(known, name => misspells(typed, name))
+  letters = run_together(typed)
+  close = stations_where(known, name => misspells(letters, name))
   if close.is_empty() { :unknown } else { :unsure(close) }
 }
 
@@ -159,11 +181,10 @@ fn fits(typed: [Text], name: [Text]) -> Bool {
 
 // Compares with each leading part of the name, so that "Zurik" suggests "Zürich Flughafen". There
 // may be one slip for every four letters, and two at most.
-fn misspells(typed: [Text], name: [Text]) -> Bool {
-  letters = typed.join("").char_list()
+fn misspells(letters: [Char], name: [Text]) -> Bool {
   allowed = min(letters.size / 4, 2)
   for count in 1..=name.size {
-    part = name[..count].join("").char_list()
+    part = run_together(name[..count])
     if (part.size - letters.size).abs() <= allowed and slips(letters, part) <= allowed {
       return true
     }

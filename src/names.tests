@@ -63,7 +63,8 @@ test "one or two letters offer the stations that they fit, even as a whole name"
   stations = ["Au", "Aarau", "Oerlikon", "Terminal 2"].map(name => Station { name, change: 0 })
   expect outcome(stations, "Au") == "Au?"
   expect outcome(stations, "A") == "Au? Aarau?"
-  expect outcome(stations, each("Oer", "Ör")) == "Oerlikon?"
+  expect outcome(stations, "Oer") == "Oerlikon?"
+  expect outcome(stations, "Ör") == "unknown"
   expect outcome(stations, "Oerl") == "Oerlikon?"
   expect outcome(stations, "te 2") == "Terminal 2?"
   expect outcome(stations, "ja") == "unknown"
@@ -162,7 +163,20 @@ test "digits and accents don't make one name pass for another" {
     ["Terminal 1", "Terminal 2", "Brüg", "Brug", "Brueg"].map(name => Station { name, change: 0 })
   expect outcome(stations, "terminal 2") == "Terminal 2"
   expect outcome(stations, "terminal") == "Terminal 1? Terminal 2?"
-  expect outcome(stations, each("Brug", "Brüg", "Brueg")) == "Brüg? Brug? Brueg?"
+  expect outcome(stations, each("Brug", "Brüg")) == "Brüg? Brug?"
+  expect outcome(stations, "Brueg") == "Brüg? Brueg?"
+}
+
+test "each of a name's umlauts may be spelled out or not" {
+  name = each("Ämtler Rüegsau-Höfe", "A\u{308}mtler Ru\u{308}egsau-Ho\u{308}fe")
+  typed = "{each("Ä", "A", "Ae")}mtler R{each("ü", "u", "ue")}egsau H{each("ö", "o", "oe")}fe"
+  expect outcome([Station { name, change: 0 }], typed) == name
+}
+
+test "an umlaut that is spelled out still counts as one letter" {
+  stations = [Station { name: "Zürich", change: 0 }]
+  expect look_up(stations, "Zue", offered: [0]) == :unsure([0])
+  expect look_up(stations, "Zuer", offered: [0]) == :found(0)
 }
 
 test "two stations with one name are never chosen between" (name: Text, typed: Text) {
