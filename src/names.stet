@@ -115,9 +115,19 @@ spec fn never_guesses(
   }
 }
 
+// If the words could mean any station, the choices have no other, and are in the timetable's order.
+spec fn offers_no_other(known: [Spellings], typed: [Text], lookup: Lookup) -> Bool {
+  :unsure(choices) = lookup else return true
+  if any id in 0..known.size { could_mean(known, typed, id) } {
+    (every id in choices { could_mean(known, typed, id) })
+      and every i in 1..choices.size { choices[i - 1] < choices[i] }
+  }
+}
+
 // `offered` has the choices, if `text` answers the question which station was meant.
 pub fn look_up(stations: [Station], text: Str, offered: [StationId] = []) -> Lookup {
   claim never_guesses(stations.map(spellings), offered, plain_words(text), result)
+  claim offers_no_other(stations.map(spellings), plain_words(text), result)
 
   look_up_words(stations.map(spellings), plain_words(text), offered)
 }
@@ -125,6 +135,7 @@ pub fn look_up(stations: [Station], text: Str, offered: [StationId] = []) -> Loo
 // A whole name comes before part of one, and that comes before a misspelling.
 fn look_up_words(known: [Spellings], typed: [Text], offered: [StationId]) -> Lookup {
   claim never_guesses(known, offered, typed, result)
+  claim offers_no_other(known, typed, result)
 
   if typed.is_empty() { return :unknown }
 
