@@ -9,6 +9,7 @@ fn main() {
   with_server(port, [], () => {
     check_many_callers(port)
     check_longest_lines(port)
+    check_longest_answers(port)
 
     // Eight trains a day go to Domodossola, on each of the timetable's 364 days.
     check_whole_year(port, ["Brig", "Domodossola", "2026-12-13"], journeys: 8 * 364)
@@ -120,6 +121,20 @@ fn check_longest_lines(port: net.Port) {
       panic("a long line wasn't refused")
     }
   }
+}
+
+// A line of 512 bytes can fit stations, and answer the question that it raises.
+fn check_longest_answers(port: net.Port) {
+  var caller = Caller(port)
+  _ = caller.say(["en"])
+  filler = "q ".repeat(252)
+  for _ in 0..2 {
+    if caller.say(["{filler}Thun Zug"])[..2] != ["320-1  Thun", "320-2  Zug"] {
+      panic("a long line didn't offer its stations")
+    }
+  }
+
+  if caller.say(["{filler}nach Zug"])[0] != "311-Zug → …" { panic("a long answer wasn't taken") }
 }
 
 fn check_whole_year(port: net.Port, inquiry: [Str], journeys: Int) {
