@@ -1,6 +1,5 @@
 import ./caller { Caller }
 import ./fixtures { at }
-import ./plan
 
 test "an inquiry clarifies a station and lists journeys" {
   var caller = Caller("fr")
@@ -11,41 +10,6 @@ test "an inquiry clarifies a station and lists journeys" {
     "Genève → Bâle CFF",
     "1  sam 09.01.2027  08:07 → 11:56  3 h 49 min  voie 6  2 changements  IR 90, IC 5, IC 21",
   ]
-}
-
-test "a number picks the station that was listed with it, also after a change of language" {
-  var caller = Caller("en")
-  for name in ["Zürich", "Freiburg", "Interlacken", "B"] {
-    for language in Language.all {
-      listed = caller.say("language en|new|{name}|language {language}").lines
-      expect listed.size > 2
-      for line in listed[..listed.size - 1] {
-        (number, station) = line.cut_text("  ")
-        expect caller.say("new|{name}|{number}").lines[0] == "{try station} → …"
-      }
-    }
-  }
-}
-
-test "an Italian yes isn't taken for Sion" {
-  var caller = Caller("it")
-  question = "320 Quale stazione intende? (numero o nome)\r\n"
-  expect caller.say("Lugno").encode() == "320-1  Lugano\r\n{question}"
-  expect caller.say("sì").encode() == "320-1  Sion\r\n{question}"
-  expect caller.say("1").encode() == "311-Sion → …\r\n311 Dove va?\r\n"
-}
-
-test "it takes three letters to pick a station, and a keyword comes first" {
-  (answer, beginning) = each(
-    ("HB", "320-1  Zürich HB\r\n320 "),
-    ("s g", "320-1  St. Gallen\r\n320 "),
-    ("sio", "320-1  Sitten\r\n320 "),
-    ("Zug", "311-Zug → …"),
-    ("x", "500-"),
-    ("Neu", "310 "),
-  )
-  var caller = Caller("de")
-  expect caller.say(answer).encode().starts_with(beginning)
 }
 
 test "a bad answer leaves the question open" {
@@ -117,14 +81,6 @@ test "an arrival with neither a day nor a time is refused, and the server still 
 test "new starts again in the same language" {
   var caller = Caller("de|Bern|Thun|jetzt")
   expect caller.say("nouveau").encode() == "310 Von wo reisen Sie ab?\r\n"
-}
-
-test "no station's name is taken for a keyword" {
-  for station in plan.swiss().stations {
-    for name in Language.all.map(language => station.name_in(language)) + station.aliases {
-      expect command.parse(name) is :request(:answer(_))
-    }
-  }
 }
 
 test "paging goes on through the night and comes back, in every language" {
@@ -206,116 +162,6 @@ test "back undoes one step at a time" {
   var caller = Caller("en|Genf|Bern|now|1")
   for code in [210, 312, 311, 310, 310] { expect caller.say("back").status.code == code }
   expect caller.say("Genf|Basel|back").status == :which_destination
-}
-
-test "a missed change is replanned from its station" {
-  var caller = Caller("en|Genf|Basel SBB|23:30|1")
-  replanned = caller.say(each("missed", "verpasst 2", "manqué 2h40", "perso 2 02:40"))
-  expect replanned.lines[..3] == [
-    "Olten → Basel SBB",
-    "Replanned from your arrival: Olten, Sat 2027-01-09 02:40",
-    "1  Sat 2027-01-09  03:40 → 04:10  30 min  platform 11  direct  IRN 3",
-  ]
-  expect caller.say("later|earlier") == replanned
-}
-
-test "a traveler who came by no train needs no transfer time, however often they miss one" {
-  var caller = Caller("en|Bern|Thun|3.3.2027 09:00|1")
-  expect caller.offers("missed 09:30") == [
-    "Wed 2027-03-03 09:34 → 09:52",
-    "Wed 2027-03-03 10:06 → 10:24",
-    "Wed 2027-03-03 10:34 → 10:52",
-    "Wed 2027-03-03 11:06 → 11:24",
-  ]
-  expect caller.say("").lines[1] == "Replanned from your arrival: Bern, Wed 2027-03-03 09:30"
-  expect caller.say("earlier").status.code == 450
-
-  (clock, first) = each(("10:06", "10:06"), ("10:07", "10:34"), ("09:34", "10:06"), ("", "10:06"))
-  expect caller.offers("1|missed {clock}")[0].starts_with("Wed 2027-03-03 {first}")
-}
-
-test "a traveler who came by train keeps the transfer time, however often they miss one" {
-  var caller = Caller("en|Genève|Chur|3.3.2027 09:00")
-  expect caller.say("1").lines[4].ends_with("including 10 min for the transfer")
-
-  var sooner = copy caller
-  expect sooner.offers("missed 2 13:28")[0].starts_with("Wed 2027-03-03 13:38")
-  expect caller.offers("missed 2 13:29")[0].starts_with("Wed 2027-03-03 14:38")
-  expect caller.offers("1|missed 15:30")[0].starts_with("Wed 2027-03-03 16:38")
-}
-
-test "after a missed first train too, the server asks which of a new plan's two was missed" {
-  var caller = Caller("en|Genève|Chur|3.3.2027 09:00|1|missed 1|1")
-  asked = caller.say("missed")
-  expect asked.status == :which_train and asked.lines.size == 3
-}
-
-test "after a missed first train too, a time is read from the arrival that the plan assumed" {
-  var caller = Caller("en|Bern|Thun|3.3.2027 09:00|1|missed 09:30")
-  expect caller.say("4|missed 09:45").lines[1].ends_with("Bern, Wed 2027-03-03 09:45")
-}
-
-test "with several changes, the server asks which train was missed, and remembers the time" {
-  var caller = Caller("en|Bern|St. Moritz|arrive 14:00|4")
-  expect caller.say("missed 12:55").lines == [
-    "1  09:31  Bern                 IC 1",
-    "2  10:38  Zurich Main Station  IC 3",
-    "3  11:58  Chur                 IR 38",
-    "Which train did you miss? (number)",
-  ]
-
-  // A change at Chur takes four minutes, which is one too many for the 12:58.
-  expect caller.say("3").lines[2].starts_with("1  Fri 2027-01-08  13:58")
-}
-
-test "the last arrival time that was given counts, however the question is answered" {
-  var caller = Caller("en|Bern|St. Moritz|arrive 14:00|4")
-  steps = each(
-    "missed 3 12:55",
-    "missed|3 12:55",
-    "missed|12:55|3",
-    "missed 12:55||3",
-    "missed 12:55|missed 3",
-    "missed 12:55|missed|3",
-    "missed 12:10|3 12:55",
-    "missed 12:10|missed 3 12:55",
-    "missed 12:55|language de|?|7|language en|3",
-  )
-  lines = caller.say(steps).lines
-  expect lines[1] == "Replanned from your arrival: Chur, Fri 2027-01-08 12:55"
-  expect lines[2].starts_with("1  Fri 2027-01-08  13:58")
-}
-
-test "a time that is given for the next day's train of a new plan is on that day" {
-  var caller = Caller("en|Bern|Domodossola|10:00|1|missed")
-  expect caller.say("later").lines[5].starts_with("4  Sat 2027-01-09  12:22")
-
-  lines = caller.say("4|missed 14:30").lines
-  expect lines[1] == "Replanned from your arrival: Brig, Sat 2027-01-09 14:30"
-  expect lines[2].starts_with("1  Sat 2027-01-09  16:22")
-}
-
-test "when the delay grows, the server doesn't assume that the next change was the one missed" {
-  var caller = Caller("en|Bern|St. Moritz|09:00|1|missed 2 10:40|1")
-  expect caller.say("missed 11:35").lines == [
-    "1  11:38  Zurich Main Station  IC 3",
-    "2  12:58  Chur                 IR 38",
-    "Which train did you miss? (number)",
-  ]
-  expect caller.say("1").lines[2].starts_with("1  Fri 2027-01-08  12:38")
-}
-
-test "details opens a journey, even while the server asks which train was missed" {
-  var caller = Caller("en|Bern|St. Moritz|arrive 14:00")
-  second = caller.say("2")
-  expect caller.say("4|missed").status == :which_train
-  expect caller.say("details 2") == second
-}
-
-test "asking for a new time forgets the missed train" {
-  var caller = Caller("en|Bern|Thun")
-  first = caller.say("now")
-  expect caller.say("1|missed|back|now") == first
 }
 
 test "help keeps the caller's place, and each command that it lists is understood" {

@@ -1,5 +1,8 @@
 // Whole calls in which the traveler names a station.
 import ./caller { Caller }
+import ./command
+import ./language { Language }
+import ./plan
 
 // Returns the stations that the reply to the last of the lines offers.
 fn choices(edit caller: Caller, lines: Str) -> List<Text> {
@@ -99,4 +102,47 @@ test "ae, oe and ue stand for an umlaut only where the name has one" {
   }
 
   expect choices(edit caller, "new|Luezern") == ["Lucerne"]
+}
+
+test "a number picks the station that was listed with it, also after a change of language" {
+  var caller = Caller("en")
+  for name in ["Zürich", "Freiburg", "Interlacken", "B"] {
+    for language in Language.all {
+      listed = caller.say("language en|new|{name}|language {language}").lines
+      expect listed.size > 2
+      for line in listed[..listed.size - 1] {
+        (number, station) = line.cut_text("  ")
+        expect caller.say("new|{name}|{number}").lines[0] == "{try station} → …"
+      }
+    }
+  }
+}
+
+test "an Italian yes isn't taken for Sion" {
+  var caller = Caller("it")
+  question = "320 Quale stazione intende? (numero o nome)\r\n"
+  expect caller.say("Lugno").encode() == "320-1  Lugano\r\n{question}"
+  expect caller.say("sì").encode() == "320-1  Sion\r\n{question}"
+  expect caller.say("1").encode() == "311-Sion → …\r\n311 Dove va?\r\n"
+}
+
+test "it takes three letters to pick a station, and a keyword comes first" {
+  (answer, beginning) = each(
+    ("HB", "320-1  Zürich HB\r\n320 "),
+    ("s g", "320-1  St. Gallen\r\n320 "),
+    ("sio", "320-1  Sitten\r\n320 "),
+    ("Zug", "311-Zug → …"),
+    ("x", "500-"),
+    ("Neu", "310 "),
+  )
+  var caller = Caller("de")
+  expect caller.say(answer).encode().starts_with(beginning)
+}
+
+test "no station's name is taken for a keyword" {
+  for station in plan.swiss().stations {
+    for name in Language.all.map(language => station.name_in(language)) + station.aliases {
+      expect command.parse(name) is :request(:answer(_))
+    }
+  }
 }
