@@ -110,3 +110,26 @@ test "asking for a new time forgets the missed train" {
   first = caller.say("now")
   expect caller.say("1|missed|back|now") == first
 }
+
+test "missed with a value that can't be read is an answer to the question on the screen" {
+  (before, reason) = each(
+    ("en", "That station isn't known."),
+    ("en|Bern|Thun", "That date or time wasn't understood."),
+    ("en|Bern|Thun|3.3.2027 09:00", "That wasn't understood."),
+    ("en|Bern|Thun|3.3.2027 09:00|1", "That wasn't understood."),
+  )
+  var caller = Caller(before)
+  refusal = caller.say("missed x")
+  expect refusal.status.code == 500 and refusal.lines[0] == reason
+  expect caller.say("new|missed Thun").encode().starts_with("320-1  Thun\r\n320 ")
+}
+
+test "after a second miss with no time, the margin counts from when that train left" {
+  var caller = Caller("en|Genève|Chur|margin 10|3.3.2027 09:00|1|missed 2|1")
+  expect caller.say("missed").lines[1]
+    == "Replanned from your arrival: Zurich Main Station, Wed 2027-03-03 14:38"
+
+  for (line, first) in [("", "15:38"), ("margin 50", "15:38"), ("margin 51", "16:38")] {
+    expect caller.offers(line)[0].starts_with("Wed 2027-03-03 {first}")
+  }
+}

@@ -4,6 +4,8 @@ import ./command
 import ./language { Language }
 import ./plan
 
+const zurich_stations: List<Text> = ["Zurich Main Station", "Zurich Airport", "Zürich Oerlikon"]
+
 // Returns the stations that the reply to the last of the lines offers.
 fn choices(edit caller: Caller, lines: Str) -> List<Text> {
   reply = caller.say(lines)
@@ -145,4 +147,22 @@ test "no station's name is taken for a keyword" {
       expect command.parse(name) is :request(:answer(_))
     }
   }
+}
+
+test "each name counts by itself for its umlauts, and a slip needs four letters" {
+  var caller = Caller("en")
+  for name in ["Zuerich Airport", "Zurch"] {
+    expect choices(edit caller, "new|{name}") == zurich_stations
+  }
+
+  for name in ["Zurik", "Luern"] { expect caller.say("new|{name}").status.code == 500 }
+}
+
+test "an answer that fits several of the choices asks again" {
+  var caller = Caller("en")
+  for _ in 0..2 {
+    expect choices(edit caller, "Zürich Flug") == zurich_stations
+  }
+
+  expect caller.say("Flug").lines[0] == "Zurich Airport → …"
 }

@@ -222,3 +222,40 @@ test "turning around takes the margin, but isn't a change for the limit" {
   expect departures(edit caller, "margin 59")[0] == "Wed 11:33"
   expect departures(edit caller, "margin 60")[0] == "Wed 12:33"
 }
+
+test "a value that isn't a clock time is refused as a time" {
+  var caller = Caller(to_thun)
+  expect caller.say("return x").encode().starts_with("500-That date or time wasn't understood.\r\n")
+}
+
+test "after back, the margin stays but no longer counts from the arrival" {
+  var caller = Caller("en|Bern|Thun|margin 20|3.3.2027 09:00|1")
+  expect departures(edit caller, "return")[0] == "Wed 10:06"
+  expect departures(edit caller, "back|3.3.2027 09:24")[0] == "Wed 09:36"
+
+  lines = caller.say("").lines
+  expect lines[..2] == ["Thun → Bern", "Wishes: 20 min margin"] and lines[2].starts_with("1  ")
+  expect departures(edit caller, "earlier") == ["Wed 07:36", "Wed 08:06", "Wed 08:36", "Wed 09:06"]
+}
+
+test "a via that a new plan dropped doesn't come back" {
+  var caller = Caller("en|Genève|Chur|via Neuchâtel|3.3.2027 09:00|1|missed 3|1")
+  expect caller.offers("return")[0] == "Wed 2027-03-03 16:08 → 20:19"
+
+  lines = caller.say("").lines
+  expect lines[..2]
+    == ["Chur → Geneva", "The way back, after your arrival: Chur, Wed 2027-03-03 15:52"]
+  expect lines[2].starts_with("1  ")
+}
+
+test "after a missed first train and a missed change, the way back still has a way back" {
+  var caller = Caller("{to_chur}|return|1|missed 1|1")
+  expect caller.say("missed").encode()
+    == "321-1  15:08  Chur                 IC 3\r\n"
+      + "321-2  16:33  Zurich Main Station  IC 1\r\n"
+      + "321 Which train did you miss? (number)\r\n"
+  expect caller.offers("2")[0] == "Wed 2027-03-03 17:33 → 20:19"
+  expect caller.offers("1|return")[0] == "Wed 2027-03-03 20:41 → 07:52+1"
+  expect caller.say("").lines[..2]
+    == ["Geneva → Chur", "The way back, after your arrival: Geneva, Wed 2027-03-03 20:19"]
+}

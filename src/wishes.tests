@@ -229,3 +229,17 @@ test "details add no stop where the traveler changes at the via" {
   var caller = Caller("en|Bern|Thun|via Spiez|now")
   expect caller.say("1").lines.count(line => line.contains("  Spiez ")) == 2
 }
+
+test "the question about a via stays through commands that come too soon, until another wish" {
+  var caller = Caller("en|Bern|Thun|via Basel")
+  question = "Which station do you mean? (number or name)"
+  for line in ["later", "return"] {
+    refusal = caller.say(line)
+    expect refusal.status.code == 503 and refusal.lines.last() == question
+  }
+
+  expect caller.say("").lines == ["1  Basel SBB", "2  Basel Bad Bf", question]
+
+  asked = caller.say("margin 5")
+  expect asked.status.code == 312 and asked.lines[1] == "Wishes: 5 min margin"
+}
