@@ -116,7 +116,8 @@ pub fn Stage.after(self, timetable: Timetable, request: Request, now: Instant) -
       and listed_route(self) is some(before)
       and listed_route(result) is some(next) {
     next.first_origin() == before.first_origin()
-      and (next.outward == before.outward or next.after?.hall is not none)
+      and (next.approach.outward() == before.approach.outward()
+        or next.approach.late_hall() is not none)
   }
 
   match (self, request) {
@@ -289,7 +290,7 @@ fn after_miss(timetable: Timetable, results: Results, journey: Journey, miss: Mi
   // The server never guesses at which of several changes the traveler is stranded.
   claim if succeeds and miss.train is none and result is :results(found, :list) {
     every index, leg in journey.legs {
-      is_change = index > 0 or results.query.route.after is not none
+      is_change = index > 0 or results.query.route.approach is :new_plan(_)
       if is_change { found.query.route.origin == leg.from.station() }
     }
   }
@@ -297,7 +298,7 @@ fn after_miss(timetable: Timetable, results: Results, journey: Journey, miss: Mi
   // With no number, the caller means a direct journey's train, or the only change. Boarding a new
   // plan's first train counts as one here, even if they came by no train.
   trains = journey.legs.size
-  changes = if results.query.route.after is none { trains - 1 } else { trains }
+  changes = if results.query.route.approach is :new_plan(_) { trains } else { trains - 1 }
   if miss.train is none and changes > 1 {
     return :results(results, :which_missed(journey, miss.clock))
   }

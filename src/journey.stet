@@ -66,38 +66,58 @@ pub spec fn is_possible(timetable: Timetable, journey: Journey, margin: Int) -> 
     }
 }
 
-// When a traveler gets to the station where they missed a train. `hall` is where they got off the
-// train that brought them, and none if they came by no train.
-pub data LateArrival { time: Int, hall: Hall? }
+// How the traveler comes to be at a route's origin.
+pub type Approach =
+  | fresh_start                 // They chose the station, and need no time before the first train.
+  | way_back(outward: Arrival)  // Their outward journey ends there, and they turn around.
+  | new_plan(NewPlan)           // They missed a train there.
 
-// `after` and `began_at` are set in a new plan, which follows a missed train. `outward` is set on
-// the way back, and is where and when the outward journey ended. It lasts until another train has
-// brought the traveler somewhere.
+// `arrival` is when the traveler gets to the station where they missed the train. `began_at` is
+// where the search began, before any train was missed.
+pub data NewPlan { arrival: Int, came_by: Feeder, began_at: StationId }
+
+// The train that brought the traveler to where they missed another.
+pub type Feeder =
+  | no_train                // They missed the first train of a fresh start.
+  | late_train(Hall)        // They missed a change, and get off in this hall at the plan's arrival.
+  | outward_train(Arrival)  // They missed the way back's first train, after this arrival.
+
+// Where and when the traveler gets off a train at the origin, if one brings them there.
+pub fn Approach.alighting(self) -> Arrival? {
+  match self {
+    :fresh_start => none
+    :way_back(outward) => outward
+    :new_plan(plan) => match plan.came_by {
+      :no_train => none
+      :late_train(hall) => Arrival { hall, time: plan.arrival }
+      :outward_train(outward) => outward
+    }
+  }
+}
+
+// Where and when the outward journey ended, if the traveler has yet to turn around there.
+pub spec fn Approach.outward(self) -> Arrival? {
+  match self {
+    :way_back(outward) | :new_plan(NewPlan { came_by: :outward_train(outward), .. }) => outward
+    :fresh_start | :new_plan(_) => none
+  }
+}
+
+// Where the traveler gets off a late train, if they missed a change.
+pub spec fn Approach.late_hall(self) -> Hall? {
+  if self is :new_plan(NewPlan { came_by: :late_train(hall), .. }) { hall } else { none }
+}
+
 pub data Route {
   origin: StationId,
   destination: StationId,
-  after: LateArrival? = none,
-  began_at: StationId? = none,
-  outward: Arrival? = none,
+  approach: Approach = :fresh_start,
   wishes: Wishes = Wishes {},
-}
-  where match (after?.hall, outward?.hall) {
-    (none, none) => true
-    (some(hall), none) | (none, some(hall)) => hall.station == origin
-    (some(_), some(_)) => false
-  }
+} where if approach.alighting() is some(off) { off.hall.station == origin } else { true }
 
 // Where the search began, before any train was missed.
-pub fn Route.first_origin(self) -> StationId { @began_at else @origin }
-
-// Where and when the traveler gets off a train at the origin, if one brings them there. That's the
-// late train in a new plan, or the outward journey's last on the way back.
-pub fn Route.alighting(self) -> Arrival? {
-  if @after is some(late) and late.hall is some(hall) {
-    Arrival { hall, time: late.time }
-  } else {
-    @outward
-  }
+pub fn Route.first_origin(self) -> StationId {
+  if @approach is :new_plan(plan) { plan.began_at } else { @origin }
 }
 
 // A traveler who is at the route's origin from `start` on can make this journey, wherever it ends.
@@ -108,8 +128,8 @@ pub spec fn sets_out(timetable: Timetable, route: Route, start: Int, journey: Jo
     and (if route.wishes.changes is some(limit) { journey.legs.size - 1 <= limit })
     and journey.origin() == route.origin
     and journey.departure() >= start
-    and (if route.after is some(late) { journey.departure() >= late.time })
-    and (if route.alighting() is some(off) {
+    and (if route.approach is :new_plan(plan) { journey.departure() >= plan.arrival })
+    and (if route.approach.alighting() is some(off) {
       allows_change(timetable, off, journey.legs[0], route.wishes.margin)
     })
 }

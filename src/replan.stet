@@ -1,6 +1,6 @@
 // Plans the rest of a journey after one of its trains was missed.
 import time { Date }
-import ./journey { Journey, LateArrival, Route, meets_via }
+import ./journey { Feeder, Journey, NewPlan, Route, meets_via }
 import ./listing { Query, is_listed }
 import ./swiss_time { ClockTime }
 import ./timetable { Hall, Timetable }
@@ -21,15 +21,15 @@ pub spec fn goes_on_from(
   clock: ClockTime?,
 ) -> Bool {
   if missed >= journey.legs.size { return false }
-  off = query.route.after else return false
+  :new_plan(plan) = query.route.approach else return false
   leg = journey.legs[missed]
 
   // The change is from the train before, or the one that was late for an earlier plan. A traveler
   // who came by no train has no change to make.
   (hall, due): (Hall?, Int) = if missed > 0 {
     (journey.legs[missed - 1].to.platform.hall, journey.legs[missed - 1].arrival())
-  } else if route.after is some(late) {
-    (late.hall, late.time)
+  } else if route.approach is :new_plan(earlier) {
+    (route.approach.late_hall(), earlier.arrival)
   } else {
     (none, leg.departure())
   }
@@ -42,9 +42,12 @@ pub spec fn goes_on_from(
     and query.route.wishes.margin == route.wishes.margin
     and query.route.wishes.via
       == (if meets_via(timetable, route, journey.legs[..missed]) { none } else { route.wishes.via })
-    and query.route.outward == (if missed > 0 { none } else { route.outward })
-    and off.hall == hall
-    and if clock is some(told) { is_told(off.time, told, due) } else { off.time == leg.departure() }
+    and query.route.approach.outward() == (if missed > 0 { none } else { route.approach.outward() })
+    and query.route.approach.late_hall() == hall
+    and match clock {
+      some(told) => is_told(plan.arrival, told, due)
+      none => plan.arrival == leg.departure()
+    }
 }
 
 // Returns the query for going on from where `journey.legs[missed]` was to be boarded. `clock` is
@@ -59,32 +62,31 @@ pub fn query_after_miss(
 ) -> Query {
   require missed < journey.legs.size
 
-  // The new plan starts where the traveler is stranded, after the missed train has gone.
-  claim result.route.origin == journey.legs[missed].from.station()
-  claim result.route.destination == route.destination
-  claim result.route.after is some(off)
-    and (missed == 0 or off.hall == journey.legs[missed - 1].to.platform.hall)
-  claim result.not_before > journey.legs[missed].departure()
-
-  // It counts from the time that they gave, and begins with a change just if a train brought them.
+  // The new plan starts where the traveler is stranded, after the missed train has gone. It counts
+  // from the time that they gave, and begins with a change just if a train brought them.
   claim goes_on_from(timetable, result, route, journey, missed, clock)
 
   // An arrival that was put a day too early would offer trains that have gone.
-  claim result.route.after is some(off) and off.time > journey.legs[missed].departure() - 12 * 60
+  claim result.route.approach is :new_plan(plan)
+    and plan.arrival > journey.legs[missed].departure() - 12 * 60
 
   leg = journey.legs[missed]
 
-  // Missing a new plan's first train doesn't change how the traveler came to the station.
-  due = if missed > 0 {
-    feeder = journey.legs[missed - 1]
-    LateArrival { time: feeder.arrival(), hall: feeder.to.platform.hall }
+  // Missing a first train doesn't change how the traveler came to the station.
+  (came_by, due): (Feeder, Int) = if missed > 0 {
+    off = journey.legs[missed - 1].alighting()
+    (:late_train(off.hall), off.time)
   } else {
-    route.after else LateArrival { time: leg.departure(), hall: none }
+    match route.approach {
+      :fresh_start => (:no_train, leg.departure())
+      :way_back(outward) => (:outward_train(outward), leg.departure())
+      :new_plan(earlier) => (earlier.came_by, earlier.arrival)
+    }
   }
 
   // After a long wait, the traveler means a time within 12 hours of the train's.
-  expected = max(due.time, leg.departure() - 11 * 60)
-  time = if clock is some(told) { told_instant(told, expected) } else { leg.departure() }
+  expected = max(due, leg.departure() - 11 * 60)
+  arrival = if clock is some(told) { told_instant(told, expected) } else { leg.departure() }
 
   var wishes = route.wishes
   if wishes.via is some(via)
@@ -94,11 +96,9 @@ pub fn query_after_miss(
 
   Query {
     route: Route {
-      ..route,
       origin: leg.from.station(),
-      after: LateArrival { ..due, time },
-      began_at: route.first_origin(),
-      outward: if missed > 0 { none } else { route.outward },
+      destination: route.destination,
+      approach: :new_plan(NewPlan { arrival, came_by, began_at: route.first_origin() }),
       wishes,
     },
     not_before: leg.departure() + 1,
@@ -126,17 +126,17 @@ pub proof fn no_journey_is_hidden(
   replanned: Query,
   other: Journey,
 ) {
-  require route.after?.hall is none,
+  require route.approach.late_hall() is none,
     query_after_miss(timetable, route, journey, 0, clock) == replanned
-  claim replanned.route.after is some(late) and late.hall is none and {
+  claim replanned.route.approach is :new_plan(plan) and plan.came_by is not :late_train(_) and {
     ordinary = Query {
       route: Route {
         origin: journey.origin(),
         destination: route.destination,
-        outward: route.outward,
+        approach: if route.approach.outward() is some(off) { :way_back(off) } else { :fresh_start },
         wishes: route.wishes,
       },
-      not_before: late.time,
+      not_before: plan.arrival,
     }
 
     is_listed(timetable, replanned, other)
@@ -161,13 +161,13 @@ pub proof fn no_first_change_is_too_short(
   require if missed > 0 {
     journey.legs[missed - 1].to.platform.hall == hall
   } else {
-    route.after?.hall == hall
+    route.approach.late_hall() == hall
   }
 
   require is_listed(timetable, replanned, offered)
-  claim replanned.route.after is some(late) and late.hall == hall and {
+  claim replanned.route.approach is :new_plan(plan) and plan.came_by == :late_train(hall) and {
     station = timetable.stations[hall.station]
-    wait = offered.departure() - late.time - route.wishes.margin
+    wait = offered.departure() - plan.arrival - route.wishes.margin
     wait >= station.change
       and (offered.legs[0].from.platform.hall == hall or wait >= station.change + station.walk)
   }

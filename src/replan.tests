@@ -58,7 +58,7 @@ test "when the delay grows, the second plan still allows for the walk from the l
 
 test "after missing the way back's first train, the walk from the outward train still counts" {
   outward = Arrival { hall: Hall { station: 1, index: 0 }, time: day_zero() + 10 }
-  route = Route { origin: 1, destination: 2, outward }
+  route = Route { origin: 1, destination: 2, approach: :way_back(outward) }
   planned = try search.earliest_arrival(junction(1), route, outward.time)
   expect outline(planned).departure == 15
 
@@ -136,7 +136,11 @@ test "an arrival up to 12 hours after the train left is read back exactly, after
     route = Route {
       origin: 1,
       destination: 2,
-      after: LateArrival { time: off.time, hall: off.hall },
+      approach: :new_plan(NewPlan {
+        arrival: off.time,
+        came_by: :late_train(off.hall),
+        began_at: 0,
+      }),
     }
 
     journey = Journey { legs: [train] }
@@ -145,6 +149,6 @@ test "an arrival up to 12 hours after the train left is read back exactly, after
   for late in [0, Int(delay) % 720, 720] {
     arrival = train.departure() + late
     query = query_after_miss(junction(0), route, journey, journey.legs.size - 1, clock_at(arrival))
-    expect query.route.after?.time == arrival
+    expect query.route.approach is :new_plan(plan) and plan.arrival == arrival
   }
 }

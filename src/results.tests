@@ -1,6 +1,6 @@
 import random
 import ./fixtures { at }
-import ./journey { Arrival }
+import ./journey { Approach, Arrival }
 import ./model { Railway, Service, Start, day_zero, outline, stop }
 import ./plan
 import ./timetable { Hall }
@@ -19,10 +19,14 @@ fn all_pages(from: Results?, turn: fn(Results) -> Results?) -> List<Results> {
 
 fn check_paging(railway: Railway, wishes: Wishes, start: Start = Start {}) {
   built = railway.timetable()
-  outward = start.outward.map(((hall, time)) => Arrival { hall, time: day_zero() + time })
+  approach: Approach = match start.outward {
+    some((hall, time)) => :way_back(Arrival { hall, time: day_zero() + time })
+    none => :fresh_start
+  }
+
   for (destination, floor) in [(1, 0), (2, 0), (3, 0), (4, 1435)] {
     query = Query {
-      route: Route { origin: 0, destination, outward, wishes },
+      route: Route { origin: 0, destination, approach, wishes },
       not_before: day_zero() + floor,
     }
 

@@ -15,21 +15,21 @@ import ./timetable { Hall, StationId, Stop, Timetable }
 import ./wishes { Margin }
 
 // Where a traveler is, the earliest that they may leave, and the train that brought them, if any.
-data Position { station: StationId, start: Int, after: Arrival?, margin: Margin }
-  where if after is some(off) { off.hall.station == station } else { true }
+data Position { station: StationId, start: Int, alighting: Arrival?, margin: Margin }
+  where if alighting is some(off) { off.hall.station == station } else { true }
 
 fn position_after(route: Route, leg: Leg) -> Position {
   Position {
     station: leg.to.station(),
     start: leg.arrival(),
-    after: leg.alighting(),
+    alighting: leg.alighting(),
     margin: route.wishes.margin,
   }
 }
 
 // Returns when the traveler can first board a train in `hall`.
 fn Position.ready_at(self, timetable: Timetable, hall: Hall) -> Int {
-  off = @after else return @start
+  off = @alighting else return @start
   max(@start, off.time + timetable.stations[@station].transfer_time(off.hall, hall) + @margin)
 }
 
@@ -37,7 +37,7 @@ spec fn can_board(timetable: Timetable, position: Position, leg: Leg) -> Bool {
   is_scheduled(timetable, leg)
     and leg.from.station() == position.station
     and leg.departure() >= position.start
-    and (if position.after is some(off) { allows_change(timetable, off, leg, position.margin) })
+    and (if position.alighting is some(off) { allows_change(timetable, off, leg, position.margin) })
 }
 
 spec fn has_as_good(legs: [Leg], other: Leg) -> Bool {
@@ -160,11 +160,10 @@ fn Reached.extend(
 }
 
 fn position_at_origin(route: Route, start: Int) -> Position {
-  there = if route.after is some(late) { max(start, late.time) } else { start }
   Position {
     station: route.origin,
-    start: there,
-    after: route.alighting(),
+    start: if route.approach is :new_plan(plan) { max(start, plan.arrival) } else { start },
+    alighting: route.approach.alighting(),
     margin: route.wishes.margin,
   }
 }

@@ -10,13 +10,13 @@ import ./timetable { Timetable }
 pub fn query_after(route: Route, journey: Journey) -> Query {
   // It's a search of its own, from the end of the journey to where the first search began.
   claim result.route.origin == journey.destination()
-  claim result.route.destination == (route.began_at else route.origin)
-  claim result.route.after is none and result.route.began_at is none
+  claim result.route.destination
+    == (if route.approach is :new_plan(plan) { plan.began_at } else { route.origin })
 
   // The list reaches back just to the arrival.
   claim result.not_before == journey.arrival()
-  claim result.route.outward
-    == Arrival { hall: journey.last_leg().to.platform.hall, time: journey.arrival() }
+  claim result.route.approach
+    == :way_back(Arrival { hall: journey.last_leg().to.platform.hall, time: journey.arrival() })
 
   // The wishes stay, except for a via that is now the destination.
   claim result.route.wishes.changes == route.wishes.changes
@@ -32,7 +32,7 @@ pub fn query_after(route: Route, journey: Journey) -> Query {
     route: Route {
       origin: journey.destination(),
       destination,
-      outward: journey.last_leg().alighting(),
+      approach: :way_back(journey.last_leg().alighting()),
       wishes,
     },
     not_before: journey.arrival(),
@@ -52,15 +52,16 @@ pub fn anchor_after(journey: Journey, clock: ClockTime?) -> Anchor {
 }
 
 // On any page, and whatever the wishes, the way back leaves after the traveler has arrived, and
-// late enough for them to reach its platform with their margin to spare. A new plan keeps `outward`
-// if its first train was missed, so that holds after any run of such misses too.
+// late enough for them to reach its platform with their margin to spare. A new plan keeps the
+// outward arrival if its first train was missed, so that holds after any run of such misses too.
 pub proof fn way_back_can_be_reached(
   timetable: Timetable,
   results: Results,
   off: Arrival,
   offered: Journey,
 ) {
-  require results.is_sound(timetable), results.page.has(offered), results.query.route.outward == off
+  require results.is_sound(timetable), results.page.has(offered)
+  require results.query.route.approach.outward() == off
   claim offered.departure() >= off.time and {
     station = timetable.stations[off.hall.station]
     hall = offered.legs[0].from.platform.hall

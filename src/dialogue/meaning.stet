@@ -119,9 +119,7 @@ spec fn asks_time(stage: Stage, origin: StationId, destination: StationId, wishe
   stage is :time(route)
     and route.origin == origin
     and route.destination == destination
-    and route.after is none
-    and route.began_at is none
-    and route.outward is none
+    and route.approach is :fresh_start
     and route.wishes == wishes
 }
 
@@ -231,7 +229,7 @@ spec fn missed_leg(route: Route, journey: Journey, miss: Miss) -> Size? {
   match (miss.train, journey.legs.size) {
     (some(number), trains) if 1 <= number <= trains => number - 1
     (none, 1) => 0
-    (none, 2) if route.after is none => 1
+    (none, 2) if route.approach is not :new_plan(_) => 1
     else => none
   }
 }

@@ -66,14 +66,13 @@ fn Voice.list(self, results: Results) -> List<Text> {
   }
 
   route = results.query.route
-  var heading: List<Text> = [@route(route)]
-  if route.after is some(late) {
-    heading.push(@replanned_note(route.origin, late.time))
-  } else if route.outward is some(off) {
-    heading.push(@way_back_note(route.origin, off.time))
+  note: List<Text> = match route.approach {
+    :fresh_start => []
+    :way_back(outward) => [@way_back_note(route.origin, outward.time)]
+    :new_plan(plan) => [@replanned_note(route.origin, plan.arrival)]
   }
 
-  heading + @wishes_line(route.wishes) + columns(rows)
+  [@route(route)] + note + @wishes_line(route.wishes) + columns(rows)
 }
 
 fn Voice.place_and_time(self, station: StationId, instant: Int) -> Text {
