@@ -5,8 +5,7 @@ import ./language { Language, negotiate }
 import ./swiss_time { ClockTime }
 import ./wishes { ChangeLimit, Margin }
 
-// What the caller can say to move the inquiry on. Any line that isn't a keyword is an answer.
-// `wish` holds none if its value is missing or bad, and `way_back` if its value is bad.
+// What the caller can say to move the inquiry on. Any line that isn't a command is an answer.
 pub type Request =
   | answer(Text)
   | details(Int)
@@ -15,11 +14,13 @@ pub type Request =
   | later
   | back
   | missed(Miss)
-  | wish(Wish?)
-  | way_back(WayBack?)
+  | wish(Wish)
+  | bad_wish                    // Its value is missing or can't be read.
+  | way_back(from: ClockTime?)  // With no time, it's from the traveler's arrival.
+  | bad_way_back                // Its value isn't a clock time.
 
-// A value of none lifts the wish, as does a margin of 0.
-pub type Wish = via(Text?) | changes(ChangeLimit?) | margin(Margin)
+// A margin of 0 lifts that wish.
+pub type Wish = via(Text) | via_off | changes(ChangeLimit) | changes_off | margin(Margin)
 
 // Which of the open journey's trains was missed, and when the caller really arrives at its station.
 pub data Miss { train: Int? = none, clock: ClockTime? = none }
@@ -29,17 +30,18 @@ pub fn Miss.or_at(self, earlier: ClockTime?) -> Miss {
   Miss { train: @train, clock: @clock else earlier }
 }
 
-// When the caller wants to start back. With no time, it's as soon as they arrive.
-pub data WayBack { clock: ClockTime? = none }
-
-// `language` holds none if the caller named no language that we speak.
-pub type Command = language(Language?) | help(asked_in: Language) | quit | request(Request)
+pub type Command =
+  | language(Language)
+  | unknown_language
+  | help(asked_in: Language)
+  | quit
+  | request(Request)
 
 pub fn parse(line: Str) -> Command {
   folded = text_search.fold(line)
   words = unicode.words(folded)
   match words {
-    ["sprache" | "langue" | "lingua" | "language", ..] => :language(negotiate(words[1..].join(" ")))
+    ["sprache" | "langue" | "lingua" | "language", ..] => parse_language(words[1..].join(" "))
     ["hilfe"] => :help(:de)
     ["aide"] => :help(:fr)
     ["aiuto"] => :help(:it)
@@ -49,33 +51,44 @@ pub fn parse(line: Str) -> Command {
     ["fruher" | "frueher" | "prima" | "earlier" | "-"] | ["plus", "tot"] => :request(:earlier)
     ["spater" | "spaeter" | "dopo" | "later" | "+"] | ["plus", "tard"] => :request(:later)
     ["zuruck" | "zurueck" | "retour" | "indietro" | "back"] => :request(:back)
+    ["ruckfahrt" | "rueckfahrt" | "rentrer" | "ritorno" | "return", ..] =>
+      :request(parse_way_back(words[1..]))
+    ["via" | "uber" | "ueber" | "par", ..] => :request(parse_via(words[1..].join(" ")))
+    ["umstiege" | "changements" | "cambi" | "changes", ..] =>
+      :request(parse_limit(words[1..].join(" ")))
+    ["puffer" | "marge" | "margine" | "margin", ..] => :request(parse_margin(words[1..].join(" ")))
+
+    // These two are commands only with a value that can be read. They have no refusal of their own
+    // for a bad one, since the question on the screen judges that line as it does any answer. So
+    // "missed Thun" offers Thun when the server asks for a station.
     ["details" | "dettagli", word] if word.to_int() is some(number) => :request(:details(number))
     ["verpasst" | "manque" | "perso" | "missed", ..] if parse_miss(words[1..]) is some(miss) =>
       :request(:missed(miss))
-    ["ruckfahrt" | "rueckfahrt" | "rentrer" | "ritorno" | "return", ..] =>
-      :request(:way_back(parse_way_back(words[1..])))
-    ["via" | "uber" | "ueber" | "par", ..] => :request(:wish(parse_via(words[1..].join(" "))))
-    ["umstiege" | "changements" | "cambi" | "changes", ..] =>
-      :request(:wish(parse_limit(words[1..].join(" "))))
-    ["puffer" | "marge" | "margine" | "margin", ..] =>
-      :request(:wish(parse_margin(words[1..].join(" "))))
     else => :request(:answer(words.join(" ")))
   }
 }
 
+fn parse_language(value: Str) -> Command {
+  :language(negotiate(value) else return :unknown_language)
+}
+
 fn is_off(value: Str) -> Bool { value is "aus" | "non" | "no" | "off" }
 
-fn parse_via(value: Str) -> Wish? {
-  if value.is_empty() { return none }
-  if is_off(value) { :via(none) } else { :via(value) }
+fn parse_via(value: Str) -> Request {
+  if value.is_empty() { return :bad_wish }
+  if is_off(value) { :wish(:via_off) } else { :wish(:via(value)) }
 }
 
-fn parse_limit(value: Str) -> Wish? {
-  if is_off(value) { :changes(none) } else { :changes(try ChangeLimit.of(try value.to_int())) }
+fn parse_limit(value: Str) -> Request {
+  if is_off(value) { return :wish(:changes_off) }
+  number = value.to_int() else return :bad_wish
+  :wish(:changes(ChangeLimit.of(number) else return :bad_wish))
 }
 
-fn parse_margin(value: Str) -> Wish? {
-  if is_off(value) { :margin(0) } else { :margin(try Margin.of(try value.to_int())) }
+fn parse_margin(value: Str) -> Request {
+  if is_off(value) { return :wish(:margin(0)) }
+  number = value.to_int() else return :bad_wish
+  :wish(:margin(Margin.of(number) else return :bad_wish))
 }
 
 pub fn parse_miss(words: [Str]) -> Miss? {
@@ -88,10 +101,10 @@ pub fn parse_miss(words: [Str]) -> Miss? {
   }
 }
 
-fn parse_way_back(words: [Str]) -> WayBack? {
+fn parse_way_back(words: [Str]) -> Request {
   match words {
-    [] => WayBack {}
-    [clock] => WayBack { clock: try swiss_time.parse_clock(clock) }
-    else => none
+    [] => :way_back(none)
+    [word] if swiss_time.parse_clock(word) is some(clock) => :way_back(clock)
+    else => :bad_way_back
   }
 }

@@ -1,7 +1,7 @@
 // The course of an inquiry. Nothing here knows which language the caller reads.
 part dialogue/meaning
 
-import ./command { Miss, Request, WayBack, Wish }
+import ./command { Miss, Request, Wish }
 import ./journey { Journey, Route }
 import ./listing { Query }
 import ./names
@@ -101,11 +101,11 @@ pub fn Stage.after(self, timetable: Timetable, request: Request, now: Instant) -
   }
 
   // A caller with a pram never loses their limit or their margin without saying so.
-  claim if succeeds and request is not :wish(some(:changes(_))) {
+  claim if succeeds and request is not :wish(:changes(_) | :changes_off) {
     result.wishes().changes == @wishes().changes
   }
 
-  claim if succeeds and request is not :wish(some(:margin(_))) {
+  claim if succeeds and request is not :wish(:margin(_)) {
     result.wishes().margin == @wishes().margin
   }
 
@@ -129,6 +129,8 @@ pub fn Stage.after(self, timetable: Timetable, request: Request, now: Instant) -
       behind.after_via(timetable, choices, text)
     }
     (:which_via(_, behind), _) => behind.after(timetable, request, now)
+    (:station(_), :bad_wish) => fail Problem.no_stations_yet
+    (_, :bad_wish) => fail Problem.bad_wish
     (_, :wish(wish)) => @after_wish(timetable, wish)
     (:station(question), :answer(text)) => question.answered(timetable, text)
     (:time(route), :answer(text)) => :results(search(timetable, route, text, now), :list)
@@ -146,10 +148,12 @@ pub fn Stage.after(self, timetable: Timetable, request: Request, now: Instant) -
       after_miss(timetable, results, journey, miss)
     (:results(results, :which_missed(journey, clock)), :missed(miss)) =>
       after_miss(timetable, results, journey, miss.or_at(clock))
-    (:results(results, :details(journey) | :which_missed(journey, _)), :way_back(wanted)) =>
-      :results(search_back(timetable, results.query.route, journey, wanted), :list)
-    (:results(_, :list), :missed(_) | :way_back(_)) => fail Problem.no_open_journey
-    (_, :details(_) | :earlier | :later | :missed(_) | :way_back(_)) => fail Problem.no_results_yet
+    (:results(results, :details(journey) | :which_missed(journey, _)), :way_back(clock)) =>
+      :results(search_back(timetable, results.query.route, journey, clock), :list)
+    (:results(_, :details(_) | :which_missed(..)), :bad_way_back) => fail Problem.unknown_time
+    (:results(_, :list), :missed(_) | :way_back(_) | :bad_way_back) => fail Problem.no_open_journey
+    (_, :details(_) | :earlier | :later | :missed(_) | :way_back(_) | :bad_way_back) =>
+      fail Problem.no_results_yet
   }
 }
 
@@ -244,15 +248,16 @@ fn first_page(timetable: Timetable, query: Query, anchor: Anchor) -> Results {
   results
 }
 
-fn Stage.after_wish(self, timetable: Timetable, wish: Wish?) -> Stage {
+fn Stage.after_wish(self, timetable: Timetable, wish: Wish) -> Stage {
   claim if succeeds { answers_wish(timetable, self, wish, result) }
   claim if fails problem { refuses_wish(timetable, self, wish, problem) }
 
   if self is :station(_) { fail Problem.no_stations_yet }
-  match wish else fail Problem.bad_wish {
-    :via(some(name)) => @after_via(timetable, [], name)
-    :via(none) => @with_wishes(timetable, Wishes { ..@wishes(), via: none })
+  match wish {
+    :via(name) => @after_via(timetable, [], name)
+    :via_off => @with_wishes(timetable, Wishes { ..@wishes(), via: none })
     :changes(changes) => @with_wishes(timetable, Wishes { ..@wishes(), changes })
+    :changes_off => @with_wishes(timetable, Wishes { ..@wishes(), changes: none })
     :margin(margin) => @with_wishes(timetable, Wishes { ..@wishes(), margin })
   }
 }
@@ -308,11 +313,10 @@ fn after_miss(timetable: Timetable, results: Results, journey: Journey, miss: Mi
   :results(first_page(timetable, query, :leave_from(query.not_before)), :list)
 }
 
-fn search_back(timetable: Timetable, route: Route, journey: Journey, wanted: WayBack?) -> Results {
-  claim if succeeds { answers_way_back(timetable, route, journey, wanted, result) }
-  claim if fails problem { refuses_way_back(timetable, route, journey, wanted, problem) }
+fn search_back(timetable: Timetable, route: Route, journey: Journey, clock: ClockTime?) -> Results {
+  claim if succeeds { answers_way_back(timetable, route, journey, clock, result) }
+  claim if fails problem { refuses_way_back(timetable, route, journey, clock, problem) }
 
-  WayBack { clock } = wanted else fail Problem.unknown_time
   query = way_back.query_after(route, journey)
 
   // A search can begin as a round trip, and lose its via in a new plan.

@@ -33,7 +33,7 @@ fn check_misses(seed: u64, first_wishes: Wishes, returns: Bool = false) {
         start = Start { outward: (journey.last_leg().to.platform.hall, arrival) }
 
         expected = railway.best_journeys(home, destination, start, wishes)
-        results = search_back(built, results.query.route, journey, WayBack {}) catch problem {
+        results = search_back(built, results.query.route, journey, clock: none) catch problem {
           expect problem == :no_connection(wishes) and expected.is_empty()
           break
         }

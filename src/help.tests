@@ -13,7 +13,7 @@ test "help keeps the caller's place, and each command that it lists is understoo
 
   for line in help.lines[1..help.lines.size - 1] {
     example = line.cut_text("  ").0
-    expect example == "2" or command.parse(example) is not :request(:answer(_)) | :language(none)
+    expect example == "2" or command.parse(example) is not :request(:answer(_)) | :unknown_language
   }
 }
 

@@ -31,14 +31,12 @@ pub fn Session.respond(edit self, timetable: Timetable, command: Command, now: I
   claim if (old @stage).is_sound(timetable) { @stage.is_sound(timetable) }
 
   // Changing the language keeps the results, and the caller's place in them.
-  claim if command is :language(_) { @stage == old @stage }
-  claim if command is :language(some(chosen)) { @language == chosen }
-  claim if command is :language(some(language)) {
-    result == Voice { timetable, language }.screen(@stage)
-  }
+  claim if command is :language(_) | :unknown_language { @stage == old @stage }
+  claim if command is :language(chosen) { @language == chosen }
+  claim if command is :language(language) { result == Voice { timetable, language }.screen(@stage) }
 
   // Asking for help or for a language that we don't speak changes nothing.
-  claim if command is :help(_) | :language(none) { self == old self }
+  claim if command is :help(_) | :unknown_language { self == old self }
 
   // A request is carried out on the caller's own stage, and the reply shows how that went.
   claim if command is :request(request) and old @language is some(language) {
@@ -47,7 +45,8 @@ pub fn Session.respond(edit self, timetable: Timetable, command: Command, now: I
   }
 
   match command {
-    :language(wish) => @switch_to(timetable, wish)
+    :language(language) => @switch_to(timetable, language)
+    :unknown_language => wording.language_offer(@language)
     :help(asked_in) =>
       Voice { timetable, language: @language else asked_in }.help(@language.map(_ => @stage))
     :quit => wording.farewell(@language)
@@ -55,15 +54,21 @@ pub fn Session.respond(edit self, timetable: Timetable, command: Command, now: I
   }
 }
 
-fn Session.switch_to(edit self, timetable: Timetable, wish: Language?) -> Reply {
-  language = wish else return wording.language_offer(@language)
+fn Session.switch_to(edit self, timetable: Timetable, language: Language) -> Reply {
   @language = language
   Voice { timetable, language }.screen(@stage)
 }
 
+fn Session.answer_greeting(edit self, timetable: Timetable, request: Request) -> Reply {
+  if request is :answer(text) and negotiate(text) is some(language) {
+    return @switch_to(timetable, language)
+  }
+
+  wording.greeting()
+}
+
 fn Session.carry_out(edit self, timetable: Timetable, request: Request, now: Instant) -> Reply {
-  language = @language
-    else return @switch_to(timetable, if request is :answer(text) { negotiate(text) } else { none })
+  language = @language else return @answer_greeting(timetable, request)
 
   voice = Voice { timetable, language }
   @stage = @stage.after(timetable, request, now) catch problem {

@@ -1,7 +1,7 @@
 // Reads the facts back out of the replies, and compares them with the journeys that they describe.
 // Dates, times and transfer times are worked out here without the program's helpers.
 import ./caller { Caller }
-import ./command { Miss, WayBack }
+import ./command { Miss }
 import ./fixtures { at }
 import ./listing { Query }
 import ./plan
@@ -301,7 +301,7 @@ test "the commands and times that are suggested mean the same in each language" 
     (try caller.say("1").lines.last()).split('|').map(text => command.parse(text.cut('[').0))
   expect on_details == [
     :request(:missed(Miss {})),
-    :request(:way_back(WayBack {})),
+    :request(:way_back(none)),
     :request(:back),
     :request(:restart),
     :quit,
@@ -312,14 +312,14 @@ test "the commands and times that are suggested mean the same in each language" 
     :request(:earlier),
     :request(:later),
     :request(:missed(Miss { train: some(2), clock: some(555) })),
-    :request(:way_back(some(WayBack { clock: some(1020) }))),
-    :request(:wish(some(:via(some("olten"))))),
-    :request(:wish(some(:changes(some(1))))),
-    :request(:wish(some(:margin(10)))),
-    :request(:wish(some(:via(none)))),
+    :request(:way_back(some(1020))),
+    :request(:wish(:via("olten"))),
+    :request(:wish(:changes(1))),
+    :request(:wish(:margin(10))),
+    :request(:wish(:via_off)),
     :request(:back),
     :request(:restart),
-    :language(some(_)),
+    :language(_),
     :quit,
   ]
 }

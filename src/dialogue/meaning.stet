@@ -26,7 +26,7 @@ pub spec fn listed_route(stage: Stage) -> Route? {
 // What the caller typed, if the request is for an origin, a destination or a via.
 pub spec fn station_words(stage: Stage, request: Request) -> Str? {
   match (stage, request) {
-    (:station(_) | :which_via(..), :answer(text)) | (_, :wish(some(:via(some(text))))) => text
+    (:station(_) | :which_via(..), :answer(text)) | (_, :wish(:via(text))) => text
     else => none
   }
 }
@@ -79,9 +79,9 @@ pub spec fn is_answer(
     } else {
       text.size == 0 and next == stage
     }
-    (:results(results, :details(journey) | :which_missed(journey, _)), :way_back(wanted)) => next
+    (:results(results, :details(journey) | :which_missed(journey, _)), :way_back(clock)) => next
         is :results(found, :list)
-      and answers_way_back(timetable, results.query.route, journey, wanted, found)
+      and answers_way_back(timetable, results.query.route, journey, clock, found)
     (:results(results, :details(journey) | :which_missed(journey, _)), _) => reported_miss(
       stage, request,
     ) is some(miss) and answers_miss(timetable, results, journey, miss, next)
@@ -166,13 +166,13 @@ spec fn answers_time(
 }
 
 // A wish replaces the earlier one of its kind, and leaves the others.
-spec fn answers_wish(timetable: Timetable, stage: Stage, wish: Wish?, next: Stage) -> Bool {
+spec fn answers_wish(timetable: Timetable, stage: Stage, wish: Wish, next: Stage) -> Bool {
   wishes = match wish {
-    none => return false
-    some(:via(some(name))) => return answers_via(timetable, stage, [], name, next)
-    some(:via(none)) => Wishes { ..stage.wishes(), via: none }
-    some(:changes(changes)) => Wishes { ..stage.wishes(), changes }
-    some(:margin(margin)) => Wishes { ..stage.wishes(), margin }
+    :via(name) => return answers_via(timetable, stage, [], name, next)
+    :via_off => Wishes { ..stage.wishes(), via: none }
+    :changes(changes) => Wishes { ..stage.wishes(), changes }
+    :changes_off => Wishes { ..stage.wishes(), changes: none }
+    :margin(margin) => Wishes { ..stage.wishes(), margin }
   }
 
   takes_wishes(timetable, stage, wishes, next)
@@ -252,10 +252,9 @@ spec fn answers_way_back(
   timetable: Timetable,
   route: Route,
   journey: Journey,
-  wanted: WayBack?,
+  clock: ClockTime?,
   found: Results,
 ) -> Bool {
-  WayBack { clock } = wanted else return false
   query = way_back.query_after(route, journey)
   found.is_page_at(timetable, query, way_back.anchor_after(journey, clock))
 }
@@ -274,6 +273,8 @@ pub spec fn is_reason(
     (:which_via(choices, behind), :answer(text)) =>
       text.size > 0 and refuses_via(timetable, behind, choices, text, problem)
     (:which_via(..), _) => false
+    (:station(_), :bad_wish) => problem == :no_stations_yet
+    (_, :bad_wish) => problem == :bad_wish
     (_, :wish(wish)) => refuses_wish(timetable, stage, wish, problem)
     (:station(question), :answer(text)) => refuses_station(timetable, question, text, problem)
     (:time(route), :answer(text)) => refuses_time(timetable, route, text, now, problem)
@@ -287,9 +288,10 @@ pub spec fn is_reason(
       some(number) => refuses_number(number, results.page.size, problem)
       none => problem == :unknown_command and text.size > 0
     }
-    (:results(_, :list), :missed(_) | :way_back(_)) => problem == :no_open_journey
-    (:results(results, :details(journey) | :which_missed(journey, _)), :way_back(wanted)) =>
-      refuses_way_back(timetable, results.query.route, journey, wanted, problem)
+    (:results(_, :list), :missed(_) | :way_back(_) | :bad_way_back) => problem == :no_open_journey
+    (:results(..), :bad_way_back) => problem == :unknown_time
+    (:results(results, :details(journey) | :which_missed(journey, _)), :way_back(clock)) =>
+      refuses_way_back(timetable, results.query.route, journey, clock, problem)
     (:results(results, :details(journey) | :which_missed(journey, _)), _) => match reported_miss(
       stage, request,
     ) {
@@ -362,14 +364,14 @@ spec fn finds_nothing(
   }
 }
 
-spec fn refuses_wish(timetable: Timetable, stage: Stage, wish: Wish?, problem: Problem) -> Bool {
+spec fn refuses_wish(timetable: Timetable, stage: Stage, wish: Wish, problem: Problem) -> Bool {
   if stage is :station(_) { return problem == :no_stations_yet }
   wishes = match wish {
-    none => return problem == :bad_wish
-    some(:via(some(name))) => return refuses_via(timetable, stage, [], name, problem)
-    some(:via(none)) => Wishes { ..stage.wishes(), via: none }
-    some(:changes(changes)) => Wishes { ..stage.wishes(), changes }
-    some(:margin(margin)) => Wishes { ..stage.wishes(), margin }
+    :via(name) => return refuses_via(timetable, stage, [], name, problem)
+    :via_off => Wishes { ..stage.wishes(), via: none }
+    :changes(changes) => Wishes { ..stage.wishes(), changes }
+    :changes_off => Wishes { ..stage.wishes(), changes: none }
+    :margin(margin) => Wishes { ..stage.wishes(), margin }
   }
 
   refuses_wishes(timetable, stage, wishes, problem)
@@ -421,10 +423,9 @@ spec fn refuses_way_back(
   timetable: Timetable,
   route: Route,
   journey: Journey,
-  wanted: WayBack?,
+  clock: ClockTime?,
   problem: Problem,
 ) -> Bool {
-  WayBack { clock } = wanted else return problem == :unknown_time
   query = way_back.query_after(route, journey)
   if problem == :same_station {
     return query.route.wishes.via is none and query.route.origin == query.route.destination
