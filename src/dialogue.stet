@@ -13,22 +13,14 @@ import ./travel_time
 import ./way_back
 import ./wishes { Wishes }
 
-// `which_via` asks which station was meant as the via, and keeps the screen that the caller was on.
-pub type Stage =
-  | station(StationQuestion)
-  | time(Route)
-  | results(Results, View)
-  | which_via(choices: List<StationId>, behind: Stage)
+// Where an inquiry stands. While there are `choices`, the server asks which of them was meant, and
+// the screen waits behind that question. That's the same for an origin, a destination and a via.
+pub data Stage { screen: Screen, choices: List<StationId> = [] }
+
+// `station` asks for the origin, or for the destination once the origin is known.
+pub type Screen = station(origin: StationId?, wishes: Wishes) | time(Route) | results(Results, View)
 
 pub type View = list | details(Journey) | which_missed(Journey, ClockTime?)
-
-// Asks for the origin, or for the destination once the origin is known. `choices` has the stations
-// that the last answer may have meant. `wishes` has those that last for the call.
-pub data StationQuestion {
-  origin: StationId? = none,
-  choices: List<StationId> = [],
-  wishes: Wishes,
-}
 
 pub type Problem =
   | unknown_station
@@ -48,35 +40,25 @@ pub type Problem =
   | via_at_end
   | already_there
 
-pub fn Stage.first() -> Stage { :station(StationQuestion { wishes: Wishes {} }) }
+pub fn Stage.first() -> Stage { Stage { screen: :station(none, Wishes {}) } }
 
-// Returns none until both stations are known.
-fn Stage.route(self) -> Route? {
-  match self {
-    :station(_) => none
-    :time(route) => route
-    :results(results, _) => results.query.route
-    :which_via(_, behind) => behind.route()
-  }
-}
+pub fn Stage.asks_which_station(self) -> Bool { not @choices.is_empty() }
 
 // The wishes in force.
-pub fn Stage.wishes(self) -> Wishes {
+pub fn Screen.wishes(self) -> Wishes {
   match self {
-    :station(question) => question.wishes
+    :station(_, wishes) => wishes
     :time(route) => route.wishes
     :results(results, _) => results.query.route.wishes
-    :which_via(_, behind) => behind.wishes()
   }
 }
 
 pub spec fn Stage.is_sound(self, timetable: Timetable) -> Bool {
-  match self {
-    :station(_) | :time(_) => true
+  match @screen {
+    :station(..) | :time(_) => true
     :results(results, :list) => results.is_sound(timetable)
     :results(results, :details(journey) | :which_missed(journey, _)) =>
       results.is_sound(timetable) and results.page.has(journey)
-    :which_via(_, behind) => behind.is_sound(timetable)
   }
 }
 
@@ -93,79 +75,93 @@ pub fn Stage.after(self, timetable: Timetable, request: Request, now: Instant) -
   // Nobody is sent from, to or through a station that they neither named in full nor were offered.
   claim if succeeds and station_words(self, request) is some(text) {
     every station: StationId {
-      if has_taken(result, station) and not has_taken(self, station) {
+      if has_taken(result.screen, station) and not has_taken(@screen, station) {
         names.is_whole_name(timetable.stations, text, station)
-          or (request is :answer(_) and offers(self, station))
+          or (request is :answer(_) and @choices.has(station))
       }
     }
   }
 
   // A caller with a pram never loses their limit or their margin without saying so.
   claim if succeeds and request is not :wish(:changes(_) | :changes_off) {
-    result.wishes().changes == @wishes().changes
+    result.screen.wishes().changes == @screen.wishes().changes
   }
 
   claim if succeeds and request is not :wish(:margin(_)) {
-    result.wishes().margin == @wishes().margin
+    result.screen.wishes().margin == @screen.wishes().margin
   }
 
   // From one list to the next, only `return` moves the start of the search. Only that or a missed
   // change makes the way back forget the arrival that it has to wait for.
   claim if succeeds
       and request is not :way_back(_)
-      and listed_route(self) is some(before)
-      and listed_route(result) is some(next) {
+      and @screen is :results(shown, _)
+      and result.screen is :results(found, _) {
+    (before, next) = (shown.query.route, found.query.route)
     next.first_origin() == before.first_origin()
       and (next.approach.outward() == before.approach.outward()
         or next.approach.late_hall() is not none)
   }
 
-  match (self, request) {
-    (_, :restart) => ask_station(origin: none, wishes: @wishes())
-    (_, :back) => @previous()
-    (:which_via(choices, behind), :answer(text)) => if text.is_empty() {
-      self
-    } else {
-      behind.after_via(timetable, choices, text)
+  // Only an answer or `back` is meant for the question which station was meant. Any other request
+  // drops it, and is for the screen behind it.
+  next: Screen = match request {
+    :answer(text) => return @answered(timetable, text, now)
+    :wish(wish) => return @screen.after_wish(timetable, wish)
+    :restart => ask_station(origin: none, wishes: @screen.wishes())
+    :back => if @asks_which_station() { @screen } else { @screen.previous() }
+    :details(number) => :results(@screen.listed(), details_of(@screen.listed(), number))
+    :earlier => :results(@screen.listed().earlier(timetable) else fail Problem.no_earlier, :list)
+    :later => :results(@screen.listed().later(timetable) else fail Problem.no_later, :list)
+    :missed(miss) => @screen.after_missed(timetable, miss)
+    :way_back(clock) => @screen.after_return(timetable, clock)
+    :bad_wish if @screen is :station(..) => fail Problem.no_stations_yet
+    :bad_wish => fail Problem.bad_wish
+    :bad_way_back => {
+      _ = @screen.open_journey()  // Coming too soon is the first reason to refuse it.
+      fail Problem.unknown_time
     }
-    (:which_via(_, behind), _) => behind.after(timetable, request, now)
-    (:station(_), :bad_wish) => fail Problem.no_stations_yet
-    (_, :bad_wish) => fail Problem.bad_wish
-    (_, :wish(wish)) => @after_wish(timetable, wish)
-    (:station(question), :answer(text)) => question.answered(timetable, text)
-    (:time(route), :answer(text)) => :results(search(timetable, route, text, now), :list)
-    (:results(results, :which_missed(journey, clock)), :answer(text)) => {
+  }
+
+  Stage { screen: next }
+}
+
+fn Stage.answered(self, timetable: Timetable, text: Str, now: Instant) -> Stage {
+  next: Screen = match (@screen, @asks_which_station()) {
+    (:station(..), _) | (_, true) if text.is_empty() => return self
+    (:station(..), _) | (_, true) => return @screen.after_station(timetable, @choices, text)
+    (:time(route), false) => :results(search(timetable, route, text, now), :list)
+    (:results(_, :which_missed(..)), false) => {
       miss = command.parse_miss(text.words().list()) else fail Problem.unknown_command
-      after_miss(timetable, results, journey, miss.or_at(clock))
+      @screen.after_missed(timetable, miss)
     }
-    (:results(results, view), :answer(text)) => :results(results, view.answered(results, text))
-    (:results(results, _), :details(number)) => :results(results, details_of(results, number))
-    (:results(results, _), :earlier) =>
-      :results(results.earlier(timetable) else fail Problem.no_earlier, :list)
-    (:results(results, _), :later) =>
-      :results(results.later(timetable) else fail Problem.no_later, :list)
-    (:results(results, :details(journey)), :missed(miss)) =>
-      after_miss(timetable, results, journey, miss)
-    (:results(results, :which_missed(journey, clock)), :missed(miss)) =>
-      after_miss(timetable, results, journey, miss.or_at(clock))
-    (:results(results, :details(journey) | :which_missed(journey, _)), :way_back(clock)) =>
-      :results(search_back(timetable, results.query.route, journey, clock), :list)
-    (:results(_, :details(_) | :which_missed(..)), :bad_way_back) => fail Problem.unknown_time
-    (:results(_, :list), :missed(_) | :way_back(_) | :bad_way_back) => fail Problem.no_open_journey
-    (_, :details(_) | :earlier | :later | :missed(_) | :way_back(_) | :bad_way_back) =>
-      fail Problem.no_results_yet
+    (:results(results, view), false) => :results(results, view.answered(results, text))
+  }
+
+  Stage { screen: next }
+}
+
+fn Screen.listed(self) -> read Results {
+  :results(results, _) = self else fail Problem.no_results_yet
+  results
+}
+
+fn Screen.open_journey(self) -> read Journey {
+  match self {
+    :station(..) | :time(_) => fail Problem.no_results_yet
+    :results(_, :list) => fail Problem.no_open_journey
+    :results(_, :details(journey) | :which_missed(journey, _)) => journey
   }
 }
 
 // The via is forgotten, since it belongs to one pair of stations.
-fn ask_station(origin: StationId?, wishes: Wishes) -> Stage {
-  :station(StationQuestion { origin, wishes: Wishes { ..wishes, via: none } })
+fn ask_station(origin: StationId?, wishes: Wishes) -> Screen {
+  :station(origin, Wishes { ..wishes, via: none })
 }
 
-fn Stage.previous(self) -> Stage {
+fn Screen.previous(self) -> Screen {
   match self {
-    :station(StationQuestion { origin, choices, wishes }) =>
-      ask_station(if choices.is_empty() { none } else { origin }, wishes)
+    :station(_, wishes) => ask_station(none, wishes)
     :time(route) => ask_station(route.origin, route.wishes)
     :results(results, :list) => {
       Route { origin, destination, wishes, .. } = results.query.route
@@ -173,7 +169,6 @@ fn Stage.previous(self) -> Stage {
     }
     :results(results, :details(_)) => :results(results, :list)
     :results(results, :which_missed(journey, _)) => :results(results, :details(journey))
-    :which_via(_, behind) => behind
   }
 }
 
@@ -195,22 +190,26 @@ fn station_meant(timetable: Timetable, choices: [StationId], text: Str) -> names
   names.look_up(timetable.stations, text, choices)
 }
 
-fn StationQuestion.answered(self, timetable: Timetable, text: Str) -> Stage {
-  claim if succeeds { answers_station(timetable, self, text, result) }
-  claim if fails problem { refuses_station(timetable, self, text, problem) }
+// Takes the station that `text` means, or else asks which one was meant.
+fn Screen.after_station(self, timetable: Timetable, choices: [StationId], text: Str) -> Stage {
+  claim if succeeds { answers_station(timetable, self, choices, text, result) }
+  claim if fails problem { refuses_station(timetable, self, choices, text, problem) }
 
-  if text.is_empty() { return :station(self) }
-  match station_meant(timetable, @choices, text) {
-    :found(station) => @chosen(station)
-    :unsure(choices) => :station(StationQuestion { origin: @origin, choices, wishes: @wishes })
+  match station_meant(timetable, choices, text) {
+    :found(station) => Stage { screen: @with_station(timetable, station) }
+    :unsure(stations) => Stage { screen: self, choices: stations }
     :unknown => fail Problem.unknown_station
   }
 }
 
-fn StationQuestion.chosen(self, station: StationId) -> Stage {
-  origin = @origin else return ask_station(station, @wishes)
-  if station == origin { fail Problem.same_station }
-  :time(Route { origin, destination: station, wishes: @wishes })
+// The station is the origin, or else the destination, or the via once both are known.
+fn Screen.with_station(self, timetable: Timetable, station: StationId) -> Screen {
+  match self {
+    :station(none, wishes) => ask_station(station, wishes)
+    :station(some(origin), _) if origin == station => fail Problem.same_station
+    :station(some(origin), wishes) => :time(Route { origin, destination: station, wishes })
+    :time(_) | :results(..) => @with_wishes(timetable, Wishes { ..@wishes(), via: station })
+  }
 }
 
 // Callers count from 1.
@@ -248,47 +247,52 @@ fn first_page(timetable: Timetable, query: Query, anchor: Anchor) -> Results {
   results
 }
 
-fn Stage.after_wish(self, timetable: Timetable, wish: Wish) -> Stage {
+fn Screen.after_wish(self, timetable: Timetable, wish: Wish) -> Stage {
   claim if succeeds { answers_wish(timetable, self, wish, result) }
   claim if fails problem { refuses_wish(timetable, self, wish, problem) }
 
-  if self is :station(_) { fail Problem.no_stations_yet }
-  match wish {
-    :via(name) => @after_via(timetable, [], name)
-    :via_off => @with_wishes(timetable, Wishes { ..@wishes(), via: none })
-    :changes(changes) => @with_wishes(timetable, Wishes { ..@wishes(), changes })
-    :changes_off => @with_wishes(timetable, Wishes { ..@wishes(), changes: none })
-    :margin(margin) => @with_wishes(timetable, Wishes { ..@wishes(), margin })
+  if self is :station(..) { fail Problem.no_stations_yet }
+  wishes = match wish {
+    :via(name) => return @after_station(timetable, [], name)
+    :via_off => Wishes { ..@wishes(), via: none }
+    :changes(changes) => Wishes { ..@wishes(), changes }
+    :changes_off => Wishes { ..@wishes(), changes: none }
+    :margin(margin) => Wishes { ..@wishes(), margin }
   }
+
+  Stage { screen: @with_wishes(timetable, wishes) }
 }
 
-fn Stage.after_via(self, timetable: Timetable, choices: [StationId], text: Str) -> Stage {
-  claim if succeeds { answers_via(timetable, self, choices, text, result) }
-  claim if fails problem { refuses_via(timetable, self, choices, text, problem) }
-
-  match station_meant(timetable, choices, text) {
-    :found(via) => @with_wishes(timetable, Wishes { ..@wishes(), via })
-    :unsure(stations) => :which_via(stations, self)
-    :unknown => fail Problem.unknown_station
-  }
-}
-
-fn Stage.with_wishes(self, timetable: Timetable, wishes: Wishes) -> Stage {
+fn Screen.with_wishes(self, timetable: Timetable, wishes: Wishes) -> Screen {
   claim if succeeds { takes_wishes(timetable, self, wishes, result) }
   claim if fails problem { refuses_wishes(timetable, self, wishes, problem) }
 
-  route = @route() else fail Problem.no_stations_yet
-  if wishes.via == route.origin or wishes.via == route.destination { fail Problem.via_at_end }
-
-  // A train can be missed at the destination, on the way to the via.
-  if wishes.via is none and route.origin == route.destination { fail Problem.already_there }
-
-  wished = Route { ..route, wishes }
-  :results(results, _) = self else return :time(wished)
-  :results(first_page(timetable, Query { ..results.query, route: wished }, results.anchor), :list)
+  match self {
+    :station(..) => fail Problem.no_stations_yet
+    :time(route) => :time(wished_route(route, wishes))
+    :results(results, _) => {
+      query = Query { ..results.query, route: wished_route(results.query.route, wishes) }
+      :results(first_page(timetable, query, results.anchor), :list)
+    }
+  }
 }
 
-fn after_miss(timetable: Timetable, results: Results, journey: Journey, miss: Miss) -> Stage {
+fn wished_route(route: Route, wishes: Wishes) -> Route {
+  if wishes.via == route.origin or wishes.via == route.destination { fail Problem.via_at_end }
+  wished = Route { ..route, wishes }
+
+  // A train can be missed at the destination, on the way to the via.
+  if wished.origin == wished.destination and wishes.via is none { fail Problem.already_there }
+  wished
+}
+
+// While the server asks which train was missed, it keeps the last arrival time that was given.
+fn Screen.after_missed(self, timetable: Timetable, said: Miss) -> Screen {
+  miss = if self is :results(_, :which_missed(_, clock)) { said.or_at(clock) } else { said }
+  after_miss(timetable, @listed(), @open_journey(), miss)
+}
+
+fn after_miss(timetable: Timetable, results: Results, journey: Journey, miss: Miss) -> Screen {
   claim if succeeds { answers_miss(timetable, results, journey, miss, result) }
   claim if fails problem { refuses_miss(timetable, results, journey, miss, problem) }
 
@@ -311,6 +315,10 @@ fn after_miss(timetable: Timetable, results: Results, journey: Journey, miss: Mi
   missed = index_of(miss.train else trains, trains)
   query = replan.query_after_miss(timetable, results.query.route, journey, missed, miss.clock)
   :results(first_page(timetable, query, :leave_from(query.not_before)), :list)
+}
+
+fn Screen.after_return(self, timetable: Timetable, clock: ClockTime?) -> Screen {
+  :results(search_back(timetable, @listed().query.route, @open_journey(), clock), :list)
 }
 
 fn search_back(timetable: Timetable, route: Route, journey: Journey, clock: ClockTime?) -> Results {

@@ -1,7 +1,7 @@
 // Everything that the server says, in each language.
 part wording/help, wording/journeys, wording/wishes
 
-import ./dialogue { Problem, Stage, StationQuestion }
+import ./dialogue { Problem, Stage }
 import ./journey { Route }
 import ./language { Language }
 import ./reply { Reply, Status }
@@ -51,27 +51,17 @@ fn Voice.route(self, route: Route) -> Text {
 
 // Shows where the inquiry stands. The last line says what the caller can do next.
 pub fn Voice.screen(self, stage: Stage) -> Reply {
-  (status, lines): (Status, List<Text>) = match stage {
-    :station(question) => @station_question(question)
+  (status, lines): (Status, List<Text>) = match stage.screen {
+    _ if stage.asks_which_station() => (:which_station, @numbered(stage.choices))
+    :station(none, _) => (:which_origin, [])
+    :station(some(origin), _) => (:which_destination, ["{@station(origin)} → …"])
     :time(route) => (:which_time, [@route(route)] + @wishes_line(route.wishes))
     :results(results, :list) => (:list, @list(results))
-    :results(_, :details(journey)) => (:details, @details(journey, stage.wishes()))
+    :results(_, :details(journey)) => (:details, @details(journey, stage.screen.wishes()))
     :results(_, :which_missed(journey, _)) => (:which_train, @boardings(journey))
-    :which_via(choices, _) => (:which_station, @numbered(choices))
   }
 
   Reply { status, lines: lines + [@prompt(stage)] }
-}
-
-fn Voice.station_question(self, question: StationQuestion) -> (Status, List<Text>) {
-  StationQuestion { origin, choices, .. } = question
-  if not choices.is_empty() { return (:which_station, @numbered(choices)) }
-
-  if origin is some(id) {
-    (:which_destination, ["{@station(id)} → …"])
-  } else {
-    (:which_origin, [])
-  }
 }
 
 fn Voice.numbered(self, choices: [StationId]) -> List<Text> {
@@ -79,16 +69,16 @@ fn Voice.numbered(self, choices: [StationId]) -> List<Text> {
 }
 
 fn Voice.prompt(self, stage: Stage) -> Text {
-  match stage {
-    :station(StationQuestion { choices: [_, ..], .. }) | :which_via(..) => @say(
+  match stage.screen {
+    _ if stage.asks_which_station() => @say(
       "Welchen Bahnhof meinen Sie? (Nummer oder Name)",
       "De quelle gare s'agit-il ? (numéro ou nom)",
       "Quale stazione intende? (numero o nome)",
       "Which station do you mean? (number or name)",
     )
-    :station(StationQuestion { origin: none, .. }) =>
+    :station(none, _) =>
       @say("Von wo reisen Sie ab?", "D'où partez-vous ?", "Da dove parte?", "Where from?")
-    :station(_) => @say("Wohin reisen Sie?", "Où allez-vous ?", "Dove va?", "Where to?")
+    :station(some(_), _) => @say("Wohin reisen Sie?", "Où allez-vous ?", "Dove va?", "Where to?")
     :time(_) => @say(
       "Wann? (jetzt | 08:30 | morgen 08:30 | ankunft 5.3.2027 17:00)",
       "Quand ? (maintenant | 8h30 | demain 8h30 | arrivée 5.3.2027 17h)",
@@ -125,7 +115,7 @@ pub fn Voice.refusal(self, problem: Problem, stage: Stage) -> Reply {
     :no_results_yet | :no_open_journey | :no_stations_yet => :not_now
   }
 
-  Reply { status, lines: [@problem(problem, stage.wishes()), @prompt(stage)] }
+  Reply { status, lines: [@problem(problem, stage.screen.wishes()), @prompt(stage)] }
 }
 
 fn Voice.problem(self, problem: Problem, in_force: Wishes) -> Text {

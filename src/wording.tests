@@ -68,7 +68,7 @@ fn changes_fact(journey: Journey) -> Text {
 }
 
 fn Voice.check_list(self, results: Results) {
-  lines = @screen(:results(results, :list)).lines
+  lines = @screen(Stage { screen: :results(results, :list) }).lines
   expect lines.size == results.page.size + 2
   for index, journey in results.page {
     (first, last) = (journey.legs[0], journey.last_leg())
@@ -92,7 +92,7 @@ fn Voice.check_list(self, results: Results) {
 }
 
 fn Voice.check_details(self, results: Results, journey: Journey) {
-  lines = @screen(:results(results, :details(journey))).lines
+  lines = @screen(Stage { screen: :results(results, :details(journey)) }).lines
   expect lines.size == 4 * journey.legs.size + 1
   (first, last) = (journey.legs[0], journey.last_leg())
   start = leaves(first)
@@ -138,7 +138,7 @@ fn changes_halls(off: Leg, onto: Leg) -> Bool {
 }
 
 fn Voice.check_boardings(self, results: Results, journey: Journey) {
-  lines = @screen(:results(results, :which_missed(journey, none))).lines
+  lines = @screen(Stage { screen: :results(results, :which_missed(journey, none)) }).lines
   expect lines.size == journey.legs.size + 1
   for index, leg in journey.legs {
     name = @timetable.lines[leg.line].name

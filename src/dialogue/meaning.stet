@@ -4,67 +4,68 @@ part of dialogue
 import ../listing { fills_backward, fills_forward, is_first, is_last }
 import ../results { has_no_connection }
 
-// Only an answer or `back` is meant for the question about a via. Any other request is for the
-// screen behind it.
-spec fn addressed(stage: Stage, request: Request) -> Stage {
-  match (stage, request) {
-    (_, :answer(_) | :back) => stage
-    (:which_via(_, behind), _) => addressed(behind, request)
-    else => stage
+// Returns none until both stations are known.
+spec fn route_of(screen: Screen) -> Route? {
+  match screen {
+    :station(..) => none
+    :time(route) => route
+    :results(results, _) => results.query.route
   }
 }
 
-// The route of the caller's results, if they have any.
-pub spec fn listed_route(stage: Stage) -> Route? {
-  match stage {
-    :station(_) | :time(_) => none
-    :results(results, _) => results.query.route
-    :which_via(_, behind) => listed_route(behind)
-  }
+// The server asks for an origin or a destination, or which station was meant.
+spec fn awaits_station(stage: Stage) -> Bool {
+  stage.screen is :station(..) or stage.choices.size > 0
 }
 
 // What the caller typed, if the request is for an origin, a destination or a via.
 pub spec fn station_words(stage: Stage, request: Request) -> Str? {
-  match (stage, request) {
-    (:station(_) | :which_via(..), :answer(text)) | (_, :wish(:via(text))) => text
+  match request {
+    :answer(text) if awaits_station(stage) => text
+    :wish(:via(text)) => text
     else => none
   }
 }
 
 // The station is the inquiry's origin, destination or via.
-pub spec fn has_taken(stage: Stage, station: StationId) -> Bool {
-  if stage.wishes().via == station { return true }
-  if stage is :station(question) { return question.origin == station }
-  stage.route() is some(route) and (route.origin == station or route.destination == station)
-}
-
-// The screen asks which station was meant, and this is one of the choices.
-pub spec fn offers(stage: Stage, station: StationId) -> Bool {
-  match stage {
-    :station(StationQuestion { choices, .. }) | :which_via(choices, _) => choices.has(station)
-    :time(_) | :results(..) => false
-  }
+pub spec fn has_taken(screen: Screen, station: StationId) -> Bool {
+  if screen.wishes().via == station { return true }
+  if screen is :station(origin, _) { return origin == station }
+  route_of(screen) is some(route) and (route.origin == station or route.destination == station)
 }
 
 // `next` is what the caller asked for.
 pub spec fn is_answer(
   timetable: Timetable,
-  shown: Stage,
+  stage: Stage,
   request: Request,
   now: Instant,
   next: Stage,
 ) -> Bool {
-  stage = addressed(shown, request)
-  match (stage, request) {
-    (_, :restart) => asks_station(next, none, shown.wishes())
-    (_, :back) => is_step_back(stage, next)
-    (:which_via(choices, behind), :answer(text)) => if text.size == 0 {
+  match request {
+    :answer(text) if awaits_station(stage) => if text.size == 0 {
       next == stage
     } else {
-      answers_via(timetable, behind, choices, text, next)
+      answers_station(timetable, stage.screen, stage.choices, text, next)
     }
-    (_, :wish(wish)) => answers_wish(timetable, stage, wish, next)
-    (:station(question), :answer(text)) => answers_station(timetable, question, text, next)
+    :back if stage.choices.size > 0 => next.choices.size == 0 and next.screen == stage.screen
+    :wish(wish) => answers_wish(timetable, stage.screen, wish, next)
+    else =>
+      next.choices.size == 0 and answers_screen(timetable, stage.screen, request, now, next.screen)
+  }
+}
+
+// This covers the requests that name no station and state no wish.
+spec fn answers_screen(
+  timetable: Timetable,
+  screen: Screen,
+  request: Request,
+  now: Instant,
+  next: Screen,
+) -> Bool {
+  match (screen, request) {
+    (_, :restart) => asks_station(next, none, screen.wishes())
+    (_, :back) => is_step_back(screen, next)
     (:time(route), :answer(text)) =>
       next is :results(found, :list) and answers_time(timetable, route, text, now, found)
     (:results(results, _), :later) => next is :results(found, :list)
@@ -77,46 +78,45 @@ pub spec fn is_answer(
     (:results(results, :list | :details(_)), :answer(text)) => if text.to_int() is some(number) {
       opens(results, number, next)
     } else {
-      text.size == 0 and next == stage
+      text.size == 0 and next == screen
     }
     (:results(results, :details(journey) | :which_missed(journey, _)), :way_back(clock)) => next
         is :results(found, :list)
       and answers_way_back(timetable, results.query.route, journey, clock, found)
     (:results(results, :details(journey) | :which_missed(journey, _)), _) => reported_miss(
-      stage, request,
+      screen, request,
     ) is some(miss) and answers_miss(timetable, results, journey, miss, next)
     else => false
   }
 }
 
 // The limit and the margin last for the call, and the via is forgotten.
-spec fn asks_station(stage: Stage, origin: StationId?, wishes: Wishes) -> Bool {
-  stage is :station(question)
-    and question.origin == origin
-    and question.choices.size == 0
-    and question.wishes.changes == wishes.changes
-    and question.wishes.margin == wishes.margin
-    and question.wishes.via is none
+spec fn asks_station(screen: Screen, origin: StationId?, wishes: Wishes) -> Bool {
+  screen is :station(known, kept)
+    and known == origin
+    and kept.changes == wishes.changes
+    and kept.margin == wishes.margin
+    and kept.via is none
 }
 
-spec fn is_step_back(stage: Stage, next: Stage) -> Bool {
-  match stage {
-    :station(question) => asks_station(
-      next,
-      if question.choices.size > 0 { question.origin } else { none },
-      question.wishes,
-    )
+spec fn is_step_back(screen: Screen, next: Screen) -> Bool {
+  match screen {
+    :station(_, wishes) => asks_station(next, none, wishes)
     :time(route) => asks_station(next, route.origin, route.wishes)
     :results(results, :list) =>
-      asks_time(next, results.query.route.origin, results.query.route.destination, stage.wishes())
+      asks_time(next, results.query.route.origin, results.query.route.destination, screen.wishes())
     :results(results, :details(_)) => next == :results(results, :list)
     :results(results, :which_missed(journey, _)) => next == :results(results, :details(journey))
-    :which_via(_, behind) => next == behind
   }
 }
 
-spec fn asks_time(stage: Stage, origin: StationId, destination: StationId, wishes: Wishes) -> Bool {
-  stage is :time(route)
+spec fn asks_time(
+  screen: Screen,
+  origin: StationId,
+  destination: StationId,
+  wishes: Wishes,
+) -> Bool {
+  screen is :time(route)
     and route.origin == origin
     and route.destination == destination
     and route.approach is :fresh_start
@@ -134,19 +134,21 @@ spec fn picked_station(timetable: Timetable, choices: [StationId], text: Str) ->
 
 spec fn answers_station(
   timetable: Timetable,
-  question: StationQuestion,
+  screen: Screen,
+  choices: [StationId],
   text: Str,
   next: Stage,
 ) -> Bool {
-  if text.size == 0 { return next == :station(question) }
-  match (question.origin, picked_station(timetable, question.choices, text)) {
-    (none, some(origin)) => asks_station(next, origin, question.wishes)
-    (some(origin), some(destination)) =>
-      origin != destination and asks_time(next, origin, destination, question.wishes)
-    (_, none) => next is :station(again)
-      and again.origin == question.origin
-      and again.wishes == question.wishes
-      and names.look_up(timetable.stations, text, question.choices) == :unsure(again.choices)
+  station = picked_station(timetable, choices, text)
+    else return next.screen == screen
+      and names.look_up(timetable.stations, text, choices) == :unsure(next.choices)
+
+  next.choices.size == 0 and match screen {
+    :station(none, wishes) => asks_station(next.screen, station, wishes)
+    :station(some(origin), wishes) =>
+      origin != station and asks_time(next.screen, origin, station, wishes)
+    :time(_) | :results(..) =>
+      takes_wishes(timetable, screen, Wishes { ..screen.wishes(), via: station }, next.screen)
   }
 }
 
@@ -166,58 +168,43 @@ spec fn answers_time(
 }
 
 // A wish replaces the earlier one of its kind, and leaves the others.
-spec fn answers_wish(timetable: Timetable, stage: Stage, wish: Wish, next: Stage) -> Bool {
+spec fn answers_wish(timetable: Timetable, screen: Screen, wish: Wish, next: Stage) -> Bool {
+  if screen is :station(..) { return false }
   wishes = match wish {
-    :via(name) => return answers_via(timetable, stage, [], name, next)
-    :via_off => Wishes { ..stage.wishes(), via: none }
-    :changes(changes) => Wishes { ..stage.wishes(), changes }
-    :changes_off => Wishes { ..stage.wishes(), changes: none }
-    :margin(margin) => Wishes { ..stage.wishes(), margin }
+    :via(name) => return answers_station(timetable, screen, [], name, next)
+    :via_off => Wishes { ..screen.wishes(), via: none }
+    :changes(changes) => Wishes { ..screen.wishes(), changes }
+    :changes_off => Wishes { ..screen.wishes(), changes: none }
+    :margin(margin) => Wishes { ..screen.wishes(), margin }
   }
 
-  takes_wishes(timetable, stage, wishes, next)
-}
-
-spec fn answers_via(
-  timetable: Timetable,
-  stage: Stage,
-  choices: [StationId],
-  text: Str,
-  next: Stage,
-) -> Bool {
-  if picked_station(timetable, choices, text) is some(via) {
-    return takes_wishes(timetable, stage, Wishes { ..stage.wishes(), via }, next)
-  }
-
-  next is :which_via(again, behind)
-    and behind == stage
-    and names.look_up(timetable.stations, text, choices) == :unsure(again)
+  next.choices.size == 0 and takes_wishes(timetable, screen, wishes, next.screen)
 }
 
 // The server asks when again, or repeats the search with nothing changed but the wishes.
-spec fn takes_wishes(timetable: Timetable, stage: Stage, wishes: Wishes, next: Stage) -> Bool {
-  known = stage.route() else return false
+spec fn takes_wishes(timetable: Timetable, screen: Screen, wishes: Wishes, next: Screen) -> Bool {
+  known = route_of(screen) else return false
   route = Route { ..known, wishes }
   if wishes.via == route.origin or wishes.via == route.destination { return false }
-  :results(results, _) = stage else return next == :time(route)
+  :results(results, _) = screen else return next == :time(route)
   next is :results(found, :list)
     and found.is_page_at(timetable, Query { ..results.query, route }, results.anchor)
 }
 
-spec fn opens(results: Results, number: Int, next: Stage) -> Bool {
+spec fn opens(results: Results, number: Int, next: Screen) -> Bool {
   1 <= number <= results.page.size and next == :results(results, :details(results.page[number - 1]))
 }
 
 // What the caller has said about the open journey's missed train. The last time that they gave
 // counts.
-spec fn reported_miss(stage: Stage, request: Request) -> Miss? {
-  said: Miss? = match (stage, request) {
+spec fn reported_miss(screen: Screen, request: Request) -> Miss? {
+  said: Miss? = match (screen, request) {
     (:results(_, :details(_) | :which_missed(..)), :missed(miss)) => miss
     (:results(_, :which_missed(..)), :answer(text)) => command.parse_miss(text.words().list())
     else => none
   }
 
-  if said is some(miss) and miss.clock is none and stage is :results(_, :which_missed(_, clock)) {
+  if said is some(miss) and miss.clock is none and screen is :results(_, :which_missed(_, clock)) {
     return Miss { train: miss.train, clock }
   }
 
@@ -239,7 +226,7 @@ spec fn answers_miss(
   results: Results,
   journey: Journey,
   miss: Miss,
-  next: Stage,
+  next: Screen,
 ) -> Bool {
   missed = missed_leg(results.query.route, journey, miss)
     else return miss.train is none and next == :results(results, :which_missed(journey, miss.clock))
@@ -262,23 +249,20 @@ spec fn answers_way_back(
 // What the refusal tells the caller is true. So a request that can be met isn't refused.
 pub spec fn is_reason(
   timetable: Timetable,
-  shown: Stage,
+  stage: Stage,
   request: Request,
   now: Instant,
   problem: Problem,
 ) -> Bool {
-  stage = addressed(shown, request)
-  match (stage, request) {
+  match (stage.screen, request) {
     (_, :restart | :back) => false
-    (:which_via(choices, behind), :answer(text)) =>
-      text.size > 0 and refuses_via(timetable, behind, choices, text, problem)
-    (:which_via(..), _) => false
-    (:station(_), :bad_wish) => problem == :no_stations_yet
+    (_, :answer(text)) if awaits_station(stage) =>
+      text.size > 0 and refuses_station(timetable, stage.screen, stage.choices, text, problem)
+    (:station(..), :bad_wish) => problem == :no_stations_yet
     (_, :bad_wish) => problem == :bad_wish
-    (_, :wish(wish)) => refuses_wish(timetable, stage, wish, problem)
-    (:station(question), :answer(text)) => refuses_station(timetable, question, text, problem)
+    (_, :wish(wish)) => refuses_wish(timetable, stage.screen, wish, problem)
     (:time(route), :answer(text)) => refuses_time(timetable, route, text, now, problem)
-    (:station(_) | :time(_), _) => problem == :no_results_yet
+    (:station(..) | :time(_), _) => problem == :no_results_yet
     (:results(results, _), :later) =>
       problem == :no_later and is_last(timetable, results.query, results.last())
     (:results(results, _), :earlier) =>
@@ -293,7 +277,7 @@ pub spec fn is_reason(
     (:results(results, :details(journey) | :which_missed(journey, _)), :way_back(clock)) =>
       refuses_way_back(timetable, results.query.route, journey, clock, problem)
     (:results(results, :details(journey) | :which_missed(journey, _)), _) => match reported_miss(
-      stage, request,
+      stage.screen, request,
     ) {
       some(miss) => refuses_miss(timetable, results, journey, miss, problem)
       none => problem == :unknown_command
@@ -307,16 +291,15 @@ spec fn refuses_number(number: Int, count: Int, problem: Problem) -> Bool {
 
 spec fn refuses_station(
   timetable: Timetable,
-  question: StationQuestion,
+  screen: Screen,
+  choices: [StationId],
   text: Str,
   problem: Problem,
 ) -> Bool {
-  if text.size == 0 { return false }
-  if picked_station(timetable, question.choices, text) is some(station) {
-    return problem == :same_station and question.origin == station
-  }
-
-  means_no_station(timetable, question.choices, text, problem)
+  station = picked_station(timetable, choices, text)
+    else return means_no_station(timetable, choices, text, problem)
+  if screen is :station(origin, _) { return problem == :same_station and origin == station }
+  refuses_wishes(timetable, screen, Wishes { ..screen.wishes(), via: station }, problem)
 }
 
 spec fn means_no_station(
@@ -364,43 +347,31 @@ spec fn finds_nothing(
   }
 }
 
-spec fn refuses_wish(timetable: Timetable, stage: Stage, wish: Wish, problem: Problem) -> Bool {
-  if stage is :station(_) { return problem == :no_stations_yet }
+spec fn refuses_wish(timetable: Timetable, screen: Screen, wish: Wish, problem: Problem) -> Bool {
+  if screen is :station(..) { return problem == :no_stations_yet }
   wishes = match wish {
-    :via(name) => return refuses_via(timetable, stage, [], name, problem)
-    :via_off => Wishes { ..stage.wishes(), via: none }
-    :changes(changes) => Wishes { ..stage.wishes(), changes }
-    :changes_off => Wishes { ..stage.wishes(), changes: none }
-    :margin(margin) => Wishes { ..stage.wishes(), margin }
+    :via(name) => return refuses_station(timetable, screen, [], name, problem)
+    :via_off => Wishes { ..screen.wishes(), via: none }
+    :changes(changes) => Wishes { ..screen.wishes(), changes }
+    :changes_off => Wishes { ..screen.wishes(), changes: none }
+    :margin(margin) => Wishes { ..screen.wishes(), margin }
   }
 
-  refuses_wishes(timetable, stage, wishes, problem)
-}
-
-spec fn refuses_via(
-  timetable: Timetable,
-  stage: Stage,
-  choices: [StationId],
-  text: Str,
-  problem: Problem,
-) -> Bool {
-  via = picked_station(timetable, choices, text)
-    else return means_no_station(timetable, choices, text, problem)
-  refuses_wishes(timetable, stage, Wishes { ..stage.wishes(), via }, problem)
+  refuses_wishes(timetable, screen, wishes, problem)
 }
 
 spec fn refuses_wishes(
   timetable: Timetable,
-  stage: Stage,
+  screen: Screen,
   wishes: Wishes,
   problem: Problem,
 ) -> Bool {
-  known = stage.route() else return problem == :no_stations_yet
+  known = route_of(screen) else return problem == :no_stations_yet
   route = Route { ..known, wishes }
   match problem {
     :via_at_end => wishes.via == route.origin or wishes.via == route.destination
     :already_there => wishes.via is none and route.origin == route.destination
-    else => stage is :results(results, _)
+    else => screen is :results(results, _)
       and finds_nothing(timetable, Query { ..results.query, route }, results.anchor, problem)
   }
 }
