@@ -282,7 +282,7 @@ fn wished_route(route: Route, wishes: Wishes) -> Route {
   wished = Route { ..route, wishes }
 
   // A train can be missed at the destination, on the way to the via.
-  if wished.origin == wished.destination and wishes.via is none { fail Problem.already_there }
+  if wished.goes_nowhere() { fail Problem.already_there }
   wished
 }
 
@@ -328,9 +328,7 @@ fn search_back(timetable: Timetable, route: Route, journey: Journey, clock: Cloc
   query = way_back.query_after(route, journey)
 
   // A search can begin as a round trip, and lose its via in a new plan.
-  if query.route.wishes.via is none and query.route.origin == query.route.destination {
-    fail Problem.same_station
-  }
+  if query.route.goes_nowhere() { fail Problem.same_station }
 
   first_page(timetable, query, way_back.anchor_after(journey, clock))
 }

@@ -120,6 +120,9 @@ pub fn Route.first_origin(self) -> StationId {
   if @approach is :new_plan(plan) { plan.began_at } else { @origin }
 }
 
+// A round trip needs a via.
+pub fn Route.goes_nowhere(self) -> Bool { @origin == @destination and @wishes.via is none }
+
 // A traveler who is at the route's origin from `start` on can make this journey, wherever it ends.
 // Its changes are as few and as long as they wish. Boarding its first train from another takes as
 // long as a change, but doesn't count for the limit.
