@@ -73,35 +73,15 @@ pub fn Stage.after(self, timetable: Timetable, request: Request, now: Instant) -
   }
 
   // Nobody is sent from, to or through a station that they neither named in full nor were offered.
-  claim if succeeds and station_words(self, request) is some(text) {
-    every station: StationId {
-      if has_taken(result.screen, station) and not has_taken(@screen, station) {
-        names.is_whole_name(timetable.stations, text, station)
-          or (request is :answer(_) and @choices.has(station))
-      }
-    }
-  }
+  claim if succeeds { guesses_no_station(timetable, self, request, result.screen) }
 
   // A caller with a pram never loses their limit or their margin without saying so.
-  claim if succeeds and request is not :wish(:changes(_) | :changes_off) {
-    result.screen.wishes().changes == @screen.wishes().changes
+  claim if succeeds {
+    keeps_limit_and_margin(@screen.wishes(), request, result.screen.wishes())
   }
 
-  claim if succeeds and request is not :wish(:margin(_)) {
-    result.screen.wishes().margin == @screen.wishes().margin
-  }
-
-  // From one list to the next, only `return` moves the start of the search. Only that or a missed
-  // change makes the way back forget the arrival that it has to wait for.
-  claim if succeeds
-      and request is not :way_back(_)
-      and @screen is :results(shown, _)
-      and result.screen is :results(found, _) {
-    (before, next) = (shown.query.route, found.query.route)
-    next.first_origin() == before.first_origin()
-      and (next.approach.outward() == before.approach.outward()
-        or next.approach.late_hall() is not none)
-  }
+  // A new list keeps where the search began, and the arrival that the way back has to wait for.
+  claim if succeeds { keeps_way_back(@screen, request, result.screen) }
 
   // Only an answer or `back` is meant for the question which station was meant. Any other request
   // drops it, and is for the screen behind it.

@@ -1,6 +1,6 @@
 // Defines what each request asks for and when it may be refused, for the claims in dialogue.stet.
 // The two stand side by side: first for all requests, and then for stations, times, wishes, misses
-// and the way back.
+// and the way back. Last come the things that no request may do.
 part of dialogue
 
 import ../listing { fills_backward, fills_forward, is_first, is_last }
@@ -393,7 +393,7 @@ spec fn refuses_way_back(
 }
 
 // What the caller typed, if the request is for an origin, a destination or a via.
-pub spec fn station_words(stage: Stage, request: Request) -> Str? {
+spec fn station_words(stage: Stage, request: Request) -> Str? {
   match request {
     :answer(text) if awaits_station(stage) => text
     :wish(:via(text)) => text
@@ -402,8 +402,40 @@ pub spec fn station_words(stage: Stage, request: Request) -> Str? {
 }
 
 // The station is the inquiry's origin, destination or via.
-pub spec fn has_taken(screen: Screen, station: StationId) -> Bool {
+spec fn has_taken(screen: Screen, station: StationId) -> Bool {
   if screen.wishes().via == station { return true }
   if screen is :station(origin, _) { return origin == station }
   route_of(screen) is some(route) and (route.origin == station or route.destination == station)
+}
+
+// A station that the caller's words add to the inquiry was named in full, or was among the choices.
+pub spec fn guesses_no_station(
+  timetable: Timetable,
+  stage: Stage,
+  request: Request,
+  next: Screen,
+) -> Bool {
+  text = station_words(stage, request) else return true
+  every station: StationId {
+    if has_taken(next, station) and not has_taken(stage.screen, station) {
+      names.is_whole_name(timetable.stations, text, station)
+        or (request is :answer(_) and stage.choices.has(station))
+    }
+  }
+}
+
+pub spec fn keeps_limit_and_margin(wishes: Wishes, request: Request, next: Wishes) -> Bool {
+  (request is :wish(:changes(_) | :changes_off) or next.changes == wishes.changes)
+    and (request is :wish(:margin(_)) or next.margin == wishes.margin)
+}
+
+// From one list to the next, only `return` moves the start of the search. Only that or a missed
+// change ends the wait for the outward arrival.
+pub spec fn keeps_way_back(screen: Screen, request: Request, next: Screen) -> Bool {
+  if request is not :way_back(_) and screen is :results(shown, _) and next is :results(found, _) {
+    (before, after) = (shown.query.route, found.query.route)
+    after.first_origin() == before.first_origin()
+      and (after.approach.outward() == before.approach.outward()
+        or after.approach.late_hall() is not none)
+  }
 }
