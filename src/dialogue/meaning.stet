@@ -1,4 +1,4 @@
-// Defines what each request asks for and when it may be refused, for the claims in dialogue.stet.
+// Defines what each request asks for and when it may be refused, for this module's claims.
 // The two stand side by side: first for all requests, and then for stations, times, wishes, misses
 // and the way back. Last come the things that no request may do.
 part of dialogue
