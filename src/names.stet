@@ -64,41 +64,38 @@ pub spec fn is_whole_name(stations: [Station], text: Str, id: Int) -> Bool {
   0 <= id < stations.size and is_named(stations.map(spellings)[id], plain_words(text))
 }
 
-spec fn is_abbreviated(station: Spellings, typed: [Text]) -> Bool {
+// The words fit a station if each begins a word in one of its names, or if one of them is the first
+// word of one.
+spec fn fits_station(typed: [Text], station: Spellings) -> Bool {
   any name in station.names {
-    every beginning in typed {
+    (every beginning in typed {
       any word in name { word.starts_with(beginning) }
-    }
+    }) or (name.size > 0 and typed.has(name[0]))
   }
 }
 
-spec fn has_first_word(station: Spellings, typed: [Text]) -> Bool {
-  any name in station.names { name.size > 0 and typed.has(name[0]) }
-}
-
-// The words are one of this station's names. Or they're no station's whole name, and either each
-// begins a word in one of this station's, or one of them is the first word of one.
-spec fn could_mean(known: [Spellings], typed: [Text], id: Int) -> Bool {
+// The words are one of this station's names. Or they're no station's whole name, and fit this one.
+spec fn is_candidate(known: [Spellings], typed: [Text], id: Int) -> Bool {
   if typed.size == 0 or not 0 <= id < known.size { return false }
   if any station in known { is_named(station, typed) } { return is_named(known[id], typed) }
-  is_abbreviated(known[id], typed) or has_first_word(known[id], typed)
+  fits_station(typed, known[id])
 }
 
-// Part of a name only counts for a station that the traveler was just offered.
-spec fn could_pick(known: [Spellings], offered: [StationId], typed: [Text], id: Size) -> Bool {
-  could_mean(known, typed, id) and (is_named(known[id], typed) or offered.has(id))
+// A candidate may be taken only if it was named in full, or the traveler was just offered it.
+spec fn may_be_taken(known: [Spellings], offered: [StationId], typed: [Text], id: Size) -> Bool {
+  is_candidate(known, typed, id) and (is_named(known[id], typed) or offered.has(id))
 }
 
-spec fn is_clear(known: [Spellings], offered: [StationId], typed: [Text], id: Size) -> Bool {
+// The words have three letters or more, and this is the only station that may be taken.
+spec fn must_be_taken(known: [Spellings], offered: [StationId], typed: [Text], id: Size) -> Bool {
   letter_count(typed) >= 3
-    and could_pick(known, offered, typed, id)
+    and may_be_taken(known, offered, typed, id)
     and every other in 0..known.size {
-      if could_pick(known, offered, typed, other) { other == id }
+      if may_be_taken(known, offered, typed, other) { other == id }
     }
 }
 
-// A station is taken just when the words have three letters or more, and could pick no other.
-// Otherwise, the traveler is offered each station that they could mean.
+// A station is taken just when it must be. Otherwise, the traveler is offered each candidate.
 spec fn never_guesses(
   known: [Spellings],
   offered: [StationId],
@@ -106,20 +103,20 @@ spec fn never_guesses(
   lookup: Lookup,
 ) -> Bool {
   match lookup {
-    :found(id) => is_clear(known, offered, typed, id)
+    :found(id) => must_be_taken(known, offered, typed, id)
     :unsure(choices) => choices.size > 0 and every id in 0..known.size {
-      not is_clear(known, offered, typed, id)
-        and (if could_mean(known, typed, id) { choices.has(id) })
+      not must_be_taken(known, offered, typed, id)
+        and (if is_candidate(known, typed, id) { choices.has(id) })
     }
-    :unknown => every id in 0..known.size { not could_mean(known, typed, id) }
+    :unknown => every id in 0..known.size { not is_candidate(known, typed, id) }
   }
 }
 
-// If the words could mean any station, the choices have no other, and are in the timetable's order.
+// If there's any candidate, the choices have no other station, and are in the timetable's order.
 spec fn offers_no_other(known: [Spellings], typed: [Text], lookup: Lookup) -> Bool {
   :unsure(choices) = lookup else return true
-  if any id in 0..known.size { could_mean(known, typed, id) } {
-    (every id in choices { could_mean(known, typed, id) })
+  if any id in 0..known.size { is_candidate(known, typed, id) } {
+    (every id in choices { is_candidate(known, typed, id) })
       and every i in 1..choices.size { choices[i - 1] < choices[i] }
   }
 }
@@ -139,30 +136,23 @@ fn look_up_words(known: [Spellings], typed: [Text], offered: [StationId]) -> Loo
 
   if typed.is_empty() { return :unknown }
 
-  // A word as short as "sì" may not be meant as a station at all.
-  is_long_enough = letter_count(typed) >= 3
-
   named = stations_where(known, name => name == typed)
-  if named is [only] and is_long_enough { return :found(only) }
-  prove if named.size > 1 {
-    named[0] != named[1]
-      and could_pick(known, offered, typed, named[0])
-      and could_pick(known, offered, typed, named[1])
+  is_whole = not named.is_empty()
+  candidates = if is_whole { named } else { stations_where(known, name => fits(typed, name)) }
+  takeable = candidates.filter(id => is_whole or offered.has(id))
+
+  // These show the prover that the list has just the stations that may be taken. So if it has
+  // several, each has a rival, and none must be taken.
+  prove every id in 0..known.size { takeable.has(id) == may_be_taken(known, offered, typed, id) }
+  prove if takeable.size > 1 {
+    takeable[0] != takeable[1]
+      and may_be_taken(known, offered, typed, takeable[0])
+      and may_be_taken(known, offered, typed, takeable[1])
   }
 
-  if not named.is_empty() { return :unsure(named) }
-
-  fitting = stations_where(known, name => fits(typed, name))
-  picked = fitting.filter(id => offered.has(id))
-  prove every id in 0..known.size { picked.has(id) == could_pick(known, offered, typed, id) }
-  if picked is [only] and is_long_enough { return :found(only) }
-  prove if picked.size > 1 {
-    picked[0] != picked[1]
-      and could_pick(known, offered, typed, picked[0])
-      and could_pick(known, offered, typed, picked[1])
-  }
-
-  if not fitting.is_empty() { return :unsure(fitting) }
+  // A word as short as "sì" may not be meant as a station at all.
+  if takeable is [only] and letter_count(typed) >= 3 { return :found(only) }
+  if not candidates.is_empty() { return :unsure(candidates) }
 
   letters = run_together(typed)
   close = stations_where(known, name => misspells(letters, name))
