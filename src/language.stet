@@ -1,4 +1,4 @@
-// The languages that the server speaks, and how a caller's wishes select one.
+// The languages that the server speaks, and how a caller's preferences select one.
 import text_search
 
 pub table Language | words: Str {
@@ -18,10 +18,10 @@ pub fn Language.pick(self, de: Str, fr: Str, it: Str, en: Str) -> Text {
   }
 }
 
-data Wish { language: Language, weight: F64 }
+data Preference { language: Language, weight: F64 }
 
 // Reads one entry, such as "fr-CH;q=0.8". Returns none unless it asks for a language that we speak.
-fn parse_wish(entry: Str) -> Wish? {
+fn parse_preference(entry: Str) -> Preference? {
   (tag, parameter) = entry.cut(';')
   weight = if parameter is some(text) {
     try (try text.trim().strip_prefix("q=")).to_float()
@@ -32,14 +32,14 @@ fn parse_wish(entry: Str) -> Wish? {
   if not 0.0 < weight <= 1.0 { return none }
 
   word = tag.trim().cut('-').0.cut('_').0
-  Wish {
+  Preference {
     language: try Language.all.first_where(language => language.words.words().has(word)),
     weight,
   }
 }
 
 // Chooses from a list in the style of Accept-Language. Among equal weights, the first wins.
-pub fn negotiate(wishes: Str) -> Language? {
-  understood = text_search.fold(wishes).split(',').filter_map(parse_wish)
-  understood.min_by(wish => -wish.weight)?.language
+pub fn negotiate(list: Str) -> Language? {
+  understood = text_search.fold(list).split(',').filter_map(parse_preference)
+  understood.min_by(preference => -preference.weight)?.language
 }

@@ -13,11 +13,11 @@ test "each language has a name in each of the four" {
   for name in names.words() { expect negotiate(name) == language }
 }
 
-test "the first wish that the server speaks wins, unless weights say otherwise" {
+test "the first language that the server speaks wins, unless weights say otherwise" {
   expect negotiate("rm, it, de") == :it
   expect negotiate("rm, de;q=0.5, en-GB; q=0.8, fr;q=0.8") == :en
 }
 
-test "a wish that is unknown, ruled out or malformed selects nothing" {
+test "a preference that is unknown, ruled out or malformed selects nothing" {
   expect negotiate(each("", ",", "rm", "den", "de;q=0", "de;q=2", "de;q=nan", "de;x")) is none
 }

@@ -180,7 +180,7 @@ fn fits(typed: [Text], name: [Text]) -> Bool {
     or (name.first() is some(town) and typed.has(town))
 }
 
-// Compares with each leading part of the name, so that "Zurik" suggests "Zürich Flughafen". There
+// Compares with each leading part of the name, so that "Zurch" suggests "Zürich Flughafen". There
 // may be one slip for every four letters, and two at most.
 fn misspells(letters: [Char], name: [Text]) -> Bool {
   allowed = min(letters.size / 4, 2)

@@ -27,7 +27,7 @@ pub data LinePlan { name: Text, stops: List<StopPlan>, out: List<Series>, back: 
 
 pub data StopPlan {
   at: Text,
-  platforms: (Int, Int),  // on the way out, and on the way back
+  platforms: (Int, Int),  // for the trains in `out`, and for those in `back`
   ride: Minutes = 0,      // from the stop before
   dwell: Minutes = 0,
 }
@@ -79,7 +79,7 @@ pub fn Plan.build(self) -> Timetable {
     // Each written line adds two.
     invariant lines.size == 2 * at
 
-    // Each written line so far has become its way out, followed by its way back.
+    // Each written line so far has become its two directions, with `out` first.
     invariant every i in 0..at { is_line(self, @lines[i], lines[2 * i], lines[2 * i + 1]) }
 
     (out, back) = @stops_of(line)
@@ -90,7 +90,7 @@ pub fn Plan.build(self) -> Timetable {
   Timetable { period: @period, stations, lines }
 }
 
-// Returns the stops on the way out, and their mirror image on the way back.
+// Returns the stops in the written direction, and their mirror image in the opposite one.
 fn Plan.stops_of(self, line: LinePlan) -> (List<Stop>, List<Stop>) {
   claim if succeeds { are_stops(self, line.stops, result.0, result.1) }
 
@@ -110,7 +110,7 @@ fn Plan.stops_of(self, line: LinePlan) -> (List<Stop>, List<Stop>) {
         and back[i].arrives == total - out[i].departs
     }
 
-    // The rides on the way back follow from these, since its times mirror them.
+    // The rides in the opposite direction follow from these, since its times mirror them.
     invariant every i in 1..at { out[i].arrives - out[i - 1].departs == line.stops[i].ride }
 
     arrives = departs + stop.ride

@@ -40,7 +40,7 @@ test "both directions run from the period's first day to its last" {
   ]
 }
 
-test "the way back mirrors the way out, on its own platforms" {
+test "a line's opposite direction mirrors the written one, on its own platforms" {
   stops = load(sample).lines.map(
     line => line.stops
       .map(stop => "{stop.platform.number}: {stop.arrives}-{stop.departs}")

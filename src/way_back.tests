@@ -62,7 +62,7 @@ test "wishes and missed work on the way back as on any search" {
   expect caller.say("").lines[0] == "Zurich Main Station → Geneva"
 }
 
-test "a traveler who misses the way back's first train needs no time to change" {
+test "missing the way back's first train adds no transfer time to the time for turning around" {
   var caller = Caller("{to_thun}|return 17:00|1")
   expect departures(edit caller, "missed 17:36")[0] == "Wed 17:36"
 

@@ -20,7 +20,7 @@ pub fn greeting() -> Reply {
   }
 }
 
-// Answers a wish for a language that we don't speak.
+// Answers a caller who asks for a language that we don't speak.
 pub fn language_offer(current: Language?) -> Reply {
   language = current else return greeting()
   hint = language.pick(
@@ -33,10 +33,10 @@ pub fn language_offer(current: Language?) -> Reply {
 }
 
 pub fn farewell(language: Language?) -> Reply {
-  wish = language.map(
+  goodbye = language.map(
     chosen => chosen.pick("Gute Reise!", "Bon voyage !", "Buon viaggio!", "Have a good trip!")
   )
-  Reply { status: :goodbye, lines: [wish else "Adieu!"] }
+  Reply { status: :goodbye, lines: [goodbye else "Adieu!"] }
 }
 
 pub data Voice { timetable: read Timetable, language: Language }
