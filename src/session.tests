@@ -45,8 +45,7 @@ test "a bad answer leaves the question open" {
     ("en|Bern|Thun|2027-12-11 23:30", "later", 450),
   )
   var caller = Caller(before)
-  session = copy caller.session
-  expect caller.say(answer).status.code == code and caller.session == session
+  caller.expect_refusal(answer, code)
 }
 
 test "new starts again in the same language" {

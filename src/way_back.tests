@@ -6,12 +6,12 @@ const to_chur = "en|Genève|Chur|3.3.2027 09:00|1"
 
 // Returns when each journey in the reply to the last of the lines leaves, as in "Wed 09:06".
 fn departures(edit caller: Caller, lines: Str) -> List<Text> {
-  caller.offers(lines).map(offer => "{offer[..3]} {offer[15..20]}")
+  caller.rows(lines).map(row => "{row.weekday} {row.departure}")
 }
 
 test "return lists the way back from the arrival, and back forgets that arrival" {
   var caller = Caller(to_thun)
-  offers = caller.offers("return")
+  rows = caller.rows("return")
   expect departures(edit caller, "") == ["Wed 09:36", "Wed 10:06", "Wed 10:36", "Wed 11:06"]
   expect caller.say("").lines[..2]
     == ["Thun → Bern", "The way back, after your arrival: Thun, Wed 2027-03-03 09:24"]
@@ -19,7 +19,7 @@ test "return lists the way back from the arrival, and back forgets that arrival"
 
   french = caller.say("language fr").lines
   expect french[1] == "Trajet de retour, après votre arrivée : Thoune, mer 03.03.2027 09:24"
-  for index, offer in offers { expect french[index + 2].contains(offer[15..]) }
+  for index, row in rows { expect french[index + 2].contains(row.times()) }
 
   expect caller.say("retour").encode().starts_with("312-Thoune → Berne\r\n312 Quand ?")
   expect caller.say("3.3.2027 08:00").lines[1].starts_with("1  mer 03.03.2027  08:06")
@@ -169,17 +169,13 @@ test "with no way back, the refusal names the wishes and the journey stays open"
 test "return comes too soon until a journey is open" {
   steps = each("en", "en|Bern", "en|Basel", "en|Bern|Thun", "{to_thun}|back", "{to_thun}|return")
   var caller = Caller(steps)
-  before = copy caller.session
-  for line in ["return", "return 17:00", "return x"] {
-    expect caller.say(line).status.code == 503 and caller.session == before
-  }
+  for line in ["return", "return 17:00", "return x"] { caller.expect_refusal(line, 503) }
 }
 
 test "a value that isn't a clock time is refused, and changes nothing" {
   var caller = Caller(each(to_thun, "{to_chur}|via Basel", "en|Bern|St. Moritz|now|1|missed 12:55"))
-  before = copy caller.session
   for value in ["x", "17:00 18:00", "17", "24:00", "now", "tomorrow 17:00", "4.3.2027"] {
-    expect caller.say("return {value}").status.code == 500 and caller.session == before
+    caller.expect_refusal("return {value}", 500)
   }
 }
 

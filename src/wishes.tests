@@ -81,15 +81,13 @@ test "a wish that none of the last night's trains meets is refused, and named" {
 
 test "a wish comes too soon until both stations are known" {
   var caller = Caller(each("en", "en|Bern", "en|Bern|Basel", "en|Bern|Thun|back"))
-  before = copy caller.session
   for line in ["margin 5", "changes off", "changes x", "via Olten", "via Basel", "via"] {
-    expect caller.say(line).status.code == 503 and caller.session == before
+    caller.expect_refusal(line, 503)
   }
 }
 
 test "a missing or bad value is refused, and changes nothing" {
   var caller = Caller(each("en|Bern|Thun", "en|Bern|Thun|margin 5|now|later|2"))
-  before = copy caller.session
   for line in [
     "changes",
     "changes 10",
@@ -107,7 +105,7 @@ test "a missing or bad value is refused, and changes nothing" {
     "via 1",
     "margin 99999999999999999999",
   ] {
-    expect caller.say(line).status.code == 500 and caller.session == before
+    caller.expect_refusal(line, 500)
   }
 }
 
@@ -125,13 +123,13 @@ test "a via is looked up like any station, and kept in another language" {
     .starts_with("320-1  Freiburg (Breisgau)\r\n320-2  Fribourg/Freiburg\r\n320 Which station")
   expect caller.say("back") == details
 
-  offers = caller.offers("via Freiburg|{each("2", "Friburgo", "Basel|Freiburg|2")}")
-  expect offers[0] == "Wed 2027-03-03 09:20 → 11:27"
+  rows = caller.rows("via Freiburg|{each("2", "Friburgo", "Basel|Freiburg|2")}")
+  expect caller.offers("")[0] == "Wed 2027-03-03 09:20 → 11:27"
   expect caller.say("").lines[2].ends_with("direct  IC 1")
 
   italian = caller.say("language it").lines
   expect italian[1] == "Preferenze: via Friburgo"
-  for index, offer in offers { expect italian[index + 2].contains(offer[15..]) }
+  for index, row in rows { expect italian[index + 2].contains(row.times()) }
 }
 
 test "the question about a via stays through refusals, and back returns to the screen behind it" {
