@@ -1,11 +1,7 @@
 import random
+import ./fixtures { all_pages }
 import ./journey { Leg }
 import ./model { Outline, Railway, Start, day_zero, outline }
-
-fn this_and_later_pages(built: Timetable, results: Results) -> List<Outline> {
-  next = results.later(built) else return results.page.map(outline)
-  results.page.map(outline) + this_and_later_pages(built, next)
-}
 
 // The stations where the train stops after the traveler has boarded, until they get off.
 fn stations_on(railway: Railway, leg: Leg) -> List<StationId> {
@@ -38,7 +34,8 @@ fn check_misses(seed: u64, first_wishes: Wishes, returns: Bool = false) {
           break
         }
 
-        expect this_and_later_pages(built, results) == expected
+        expect all_pages(results, page => page.later(built)).flat_map(one => one.page.map(outline))
+          == expected
         expect results.earlier(built) is none
         expect results.query.route.wishes == wishes
         continue
@@ -68,7 +65,8 @@ fn check_misses(seed: u64, first_wishes: Wishes, returns: Bool = false) {
       }
 
       :results(found, :list) = next else panic("no new plan")
-      expect this_and_later_pages(built, found) == expected
+      expect all_pages(found, page => page.later(built)).flat_map(one => one.page.map(outline))
+        == expected
       expect found.earlier(built) is none
       expect found.query.route.wishes == wishes
       results = found

@@ -50,56 +50,53 @@ test "today begins at midnight in Switzerland, in summer too" with scenarios {
   })
 }
 
-test "callers who talk at the same time keep their own languages and results" with scenarios {
-  calls = [
-    ("de\nGinevra\n", "Bern", "Genf → Bern"),
-    ("fr\nChur\n", "Zug", "Coire → Zoug"),
-    ("it\nLuzern\n", "Brig", "Lucerna → Briga"),
-  ]
+// Runs the calls at the same time, in any order. Each sends its pieces of text in turn, and the
+// reply to its last piece has to pass `is_right`, which is given the call's position.
+fn check_calls_at_once(calls: [List<Text>], is_right: fn(Int, Str) -> Bool) {
   with_server(() => {
     replies = simulate(only: [], () => tasks.map_index(calls.size, index => {
-      caller = "caller-{index}"
-      _ = send(caller, calls[index].0)
-      _ = send(caller, "{calls[index].1}\n2027-03-05 08:00\n")
-      send(caller, "later\n")
+      var reply = ""
+      for text in calls[index] { reply = send("caller-{index}", text) }
+      reply
     }))
 
-    for index, (_, _, heading) in calls { expect replies[index].starts_with("210-{heading}\r\n") }
+    for index, reply in replies { expect is_right(index, reply) }
   })
+}
+
+test "callers who talk at the same time keep their own languages and results" with scenarios {
+  headings = ["Genf → Bern", "Coire → Zoug", "Lucerna → Briga"]
+  check_calls_at_once(
+    [
+      ["de\nGinevra\n", "Bern\n2027-03-05 08:00\n", "later\n"],
+      ["fr\nChur\n", "Zug\n2027-03-05 08:00\n", "later\n"],
+      ["it\nLuzern\n", "Brig\n2027-03-05 08:00\n", "later\n"],
+    ],
+    (index, reply) => reply.starts_with("210-{headings[index]}\r\n"),
+  )
 }
 
 test "callers who talk at the same time keep their own wishes" with scenarios {
-  calls = [
-    ("via Spiez", "via Spiez"),
-    ("changes 1", "at most 1 change"),
-    ("margin 5", "5 min margin"),
-  ]
-  with_server(() => {
-    replies = simulate(only: [], () => tasks.map_index(calls.size, index => {
-      _ = send("caller-{index}", "en\nBern\nThun\n{calls[index].0}\n")
-      send("caller-{index}", "now\n")
-    }))
-
-    for index, (_, shown) in calls { expect replies[index].contains("210-Wishes: {shown}\r\n") }
-  })
+  wishes = ["via Spiez", "at most 1 change", "5 min margin"]
+  check_calls_at_once(
+    [
+      ["en\nBern\nThun\nvia Spiez\n", "now\n"],
+      ["en\nBern\nThun\nchanges 1\n", "now\n"],
+      ["en\nBern\nThun\nmargin 5\n", "now\n"],
+    ],
+    (index, reply) => reply.contains("210-Wishes: {wishes[index]}\r\n"),
+  )
 }
 
 test "callers who talk at the same time keep their own way back" with scenarios {
-  calls = [
-    ("Bern\nThun", "Thun, Wed 2027-03-03 09:24"),
-    ("Genève\nChur", "Chur, Wed 2027-03-03 13:52"),
-  ]
-  with_server(() => {
-    replies = simulate(only: [], () => tasks.map_index(calls.size, index => {
-      _ = send("caller-{index}", "en\n{calls[index].0}\n3.3.2027 09:00\n1\n")
-      _ = send("caller-{index}", "return 17:00\n")
-      send("caller-{index}", "earlier\n")
-    }))
-
-    for index, (_, arrival) in calls {
-      expect replies[index].contains("210-The way back, after your arrival: {arrival}\r\n")
-    }
-  })
+  arrivals = ["Thun, Wed 2027-03-03 09:24", "Chur, Wed 2027-03-03 13:52"]
+  check_calls_at_once(
+    [
+      ["en\nBern\nThun\n3.3.2027 09:00\n1\n", "return 17:00\n", "earlier\n"],
+      ["en\nGenève\nChur\n3.3.2027 09:00\n1\n", "return 17:00\n", "earlier\n"],
+    ],
+    (index, reply) => reply.contains("210-The way back, after your arrival: {arrivals[index]}\r\n"),
+  )
 }
 
 test "a line may arrive in pieces, and bytes that aren't text are just a bad answer"

@@ -1,4 +1,4 @@
-import ./fixtures { at }
+import ./fixtures { at, shown_clock }
 import ./journey { Arrival }
 import ./model { Railway, Service, day_zero, outline, stop }
 import ./results { Results }
@@ -84,16 +84,12 @@ test "a delay of under 22 hours is read back exactly" (due_clock: ClockTime, del
   expect told_instant((due_clock + minutes) % 1440, due) == due + minutes
 }
 
-fn clock_at(instant: Int) -> ClockTime {
-  swiss_time.parse_clock(swiss_time.clock_text(instant)[..5]) else panic("not a time")
-}
-
 // Reads the clock minute by minute. A time in the hour that is skipped means an hour later.
 fn next_showing(clock: ClockTime, from: Int) -> Int {
   spring = at("2027-03-28 03:00")
   var instant = from
-  while clock_at(instant) != clock {
-    if spring <= instant < spring + 60 and clock_at(instant) == clock + 60 { break }
+  while shown_clock(instant) != clock {
+    if spring <= instant < spring + 60 and shown_clock(instant) == clock + 60 { break }
     instant += 1
   }
 
@@ -115,7 +111,7 @@ test "a delay of under an hour is read back exactly, even while the clocks chang
   night = at(each("2027-03-28 00:30", "2027-10-31 00:30"))
   for due in night..night + 240 {
     for delay in [0, 1, 30, 59] {
-      expect told_instant(clock_at(due + delay), due) == due + delay
+      expect told_instant(shown_clock(due + delay), due) == due + delay
     }
   }
 }
@@ -148,7 +144,8 @@ test "an arrival up to 12 hours after the train left is read back exactly, after
 
   for late in [0, Int(delay) % 720, 720] {
     arrival = train.departure() + late
-    query = query_after_miss(junction(0), route, journey, journey.legs.size - 1, clock_at(arrival))
+    query =
+      query_after_miss(junction(0), route, journey, journey.legs.size - 1, shown_clock(arrival))
     expect query.route.approach is :new_plan(plan) and plan.arrival == arrival
   }
 }

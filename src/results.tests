@@ -1,21 +1,10 @@
 import random
-import ./fixtures { at }
+import ./fixtures { all_pages, at }
 import ./journey { Approach, Arrival }
 import ./model { Railway, Service, Start, day_zero, outline, stop }
 import ./plan
 import ./timetable { Hall }
 import ./wishes { Wishes }
-
-// Returns `from` and every page beyond it.
-fn all_pages(from: Results?, turn: fn(Results) -> Results?) -> List<Results> {
-  var pages = List<Results>(), next = from
-  while next is some(results) {
-    pages.push(results)
-    next = turn(results)
-  }
-
-  pages
-}
 
 fn check_paging(railway: Railway, wishes: Wishes, start: Start = Start {}) {
   built = railway.timetable()

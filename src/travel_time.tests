@@ -1,4 +1,4 @@
-import ./fixtures { at }
+import ./fixtures { at, shown_clock }
 
 // It's still 7 January in UTC.
 fn now() -> Instant { at("2027-01-08 00:20") }
@@ -28,11 +28,6 @@ test "a date alone covers what's left of that day" {
 
 fn written(clock: ClockTime) -> Text { "{clock / 60}:{(clock % 60).zero_pad(2)}" }
 
-fn shown_at(instant: Int) -> (Date, Int) {
-  clock = swiss_time.parse_clock(swiss_time.clock_text(instant)[..5]) else panic("not a time")
-  (swiss_time.date_at(instant), clock)
-}
-
 test "a time alone is never long past, nor a day ahead" (shown: ClockTime, clock: ClockTime) {
   asked_at = at("2027-03-05 {written(shown)}")
   meant = (try parse("{each("", "arrive")} {written(clock)}", asked_at)).time()
@@ -50,7 +45,7 @@ test "the clock face decides the day of a time alone, and a named day is taken a
     ("2027-10-31", "2027-11-01"),
   )
   for asked_at in at("{today} 00:00") + drawn % 60..at("{tomorrow} 00:00") by 60 {
-    (_, shown) = shown_at(asked_at)
+    shown = shown_clock(asked_at)
     for clock in [drawn, shown - 61, shown - 60].filter_map(minutes => ClockTime.of(minutes)) {
       day = if clock + 60 >= shown { today } else { tomorrow }
       for text in [written(clock), "arrive {written(clock)}"] {
@@ -71,12 +66,16 @@ test "an arrival needs a day or a clock time, in any language" {
   }
 }
 
+fn day_and_clock(instant: Int) -> (Date, ClockTime) {
+  (swiss_time.date_at(instant), shown_clock(instant))
+}
+
 test "a deadline is when the clocks first show that time, or the minute before they skip it" {
   day = each("2027-01-08", "2027-03-28", "2027-07-08", "2027-10-31")
   var deadline = at("{day} 00:00")
   for clock in 0..24 * 60 {
-    asked: (Date, Int) = (fixtures.date(day), clock)
-    while shown_at(deadline) < asked and shown_at(deadline + 1) <= asked { deadline += 1 }
+    asked: (Date, ClockTime) = (fixtures.date(day), clock)
+    while day_and_clock(deadline) < asked and day_and_clock(deadline + 1) <= asked { deadline += 1 }
     expect parse("arrive {day} {written(clock)}", now()) == :arrive_by(deadline)
   }
 }
