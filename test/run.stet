@@ -101,24 +101,26 @@ fn check_many_callers(port: net.Port) {
 
 fn check_longest_lines(port: net.Port) {
   var caller = Caller(port)
-  for answer in ["en", "Bern", "Chur", "2027-07-01", "1"] {
-    _ = caller.say([answer])
-    for line in [
-      "x".repeat(512),
-      "q ".repeat(256),
-      "ü".repeat(256),
-      "language" + " x,".repeat(168),
-      "via " + "ü".repeat(254),
-      "margin " + "9".repeat(505),
-    ] {
-      is_too_soon = answer is "en" | "Bern" and line.cut(' ').0 is "via" | "margin"
-      code = if is_too_soon { "503" } else { "500" }
-      if not caller.say([line])[0].starts_with(code) { panic("a long line wasn't refused") }
-    }
 
-    refusal = caller.say(["return" + " 8h".repeat(168)])[0]
-    if not refusal.starts_with(if answer == "1" { "500" } else { "503" }) {
-      panic("a long line wasn't refused")
+  // After each answer, these are the codes for a bad wish and a bad `return`. 503 is "too soon".
+  for (answer, wish_code, return_code) in [
+    ("en", "503", "503"),
+    ("Bern", "503", "503"),
+    ("Chur", "500", "503"),
+    ("2027-07-01", "500", "503"),
+    ("1", "500", "500"),
+  ] {
+    _ = caller.say([answer])
+    for (line, code) in [
+      ("x".repeat(512), "500"),
+      ("q ".repeat(256), "500"),
+      ("ü".repeat(256), "500"),
+      ("language" + " x,".repeat(168), "500"),
+      ("via " + "ü".repeat(254), wish_code),
+      ("margin " + "9".repeat(505), wish_code),
+      ("return" + " 8h".repeat(168), return_code),
+    ] {
+      if not caller.say([line])[0].starts_with(code) { panic("a long line wasn't refused") }
     }
   }
 }
