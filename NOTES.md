@@ -45,4 +45,4 @@
 - In a new plan, the origin that can't be the via is the station where the train was missed. A via that is stated there counts from that station on, wherever the traveler has been.
 - A via that a new plan dropped doesn't come back on the way back.
 - A time that is given after `back` begins a new search from the station that is then shown, so `return` leads there.
-- A round trip needs a via. A journey that doubles back can change trains at its destination on the way to the via. If that train is missed, the via stays, so the new plan is a round trip, and `via off` gets 500. So does `return`, if the search began as a round trip and has since lost its via.
+- A round trip needs a via, so a destination that is the origin gets 500. A journey that doubles back can change trains at its destination on the way to the via. If that train is missed, the via stays, so the new plan is a round trip, and `via off` gets 500. So does `return`, if the search began as a round trip and has since lost its via.

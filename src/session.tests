@@ -14,6 +14,25 @@ test "an inquiry clarifies a station and lists journeys" {
   ]
 }
 
+test "the first call in README.md, and its wish, run as shown" {
+  var caller = Caller("en")
+  expect caller.say("Genf").lines == ["Geneva → …", "Where to?"]
+  expect caller.say("Coira").lines[0] == "Geneva → Chur"
+  expect caller.say("3.3.2027 09:00").lines[1..5] == [
+    "1  Wed 2027-03-03  09:41 → 13:52  4 h 11 min  platform 4  1 change  IC 1, IC 3",
+    "2  Wed 2027-03-03  10:41 → 14:52  4 h 11 min  platform 4  1 change  IC 1, IC 3",
+    "3  Wed 2027-03-03  11:41 → 15:52  4 h 11 min  platform 4  1 change  IC 1, IC 3",
+    "4  Wed 2027-03-03  12:41 → 16:52  4 h 11 min  platform 4  1 change  IC 1, IC 3",
+  ]
+  expect caller.say("margin 10").lines[1..6] == [
+    "Wishes: 10 min margin",
+    "1  Wed 2027-03-03  09:41 → 14:52  5 h 11 min  platform 4  1 change  IC 1, IC 3",
+    "2  Wed 2027-03-03  10:41 → 15:52  5 h 11 min  platform 4  1 change  IC 1, IC 3",
+    "3  Wed 2027-03-03  11:41 → 16:52  5 h 11 min  platform 4  1 change  IC 1, IC 3",
+    "4  Wed 2027-03-03  12:41 → 17:52  5 h 11 min  platform 4  1 change  IC 1, IC 3",
+  ]
+}
+
 test "a bad answer leaves the question open" {
   (before, answer, code) = each(
     ("en", "Paris", 500),
